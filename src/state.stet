@@ -11,7 +11,14 @@ pub type Name = Text
 
 pub data Hotel { name: Name }
 
-pub data State { hotels: store.Table<Text, Hotel> = store.Table() }
+// What a member who isn't a supervisor is. A hotel's account holds that hotel's id.
+pub type Account = cleaner | hotel(Text)
+
+pub data State {
+  accounts: store.Table<Text, Account> = store.Table(),  // by member id
+  hotels: store.Table<Text, Hotel> = store.Table(),
+}
+
 pub State is store.Tables
 
 pub const database = saved_state.Database<State>.new()
@@ -20,10 +27,11 @@ pub State is saved_state.Stored {
   keeps_members = true
 
   fn rules(before: State, after: State, edit tx: Tx) {
-    State { hotels } = after
+    State { accounts, hotels } = after
 
     is_supervisor = tx.role >= supervisor_role
-    set_up_by_supervisor = hotels.all_changes(before.hotels, (_, _, _) => is_supervisor)
+    set_up_by_supervisor = accounts.all_changes(before.accounts, (_, _, _) => is_supervisor)
+      and hotels.all_changes(before.hotels, (_, _, _) => is_supervisor)
     tx.guard_rule("only a supervisor sets up the work", set_up_by_supervisor)
   }
 }

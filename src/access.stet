@@ -1,0 +1,38 @@
+// Who may see what. A route that's only for supervisors takes an `http.Staff`, and the others ask
+// this module.
+import error
+import server/http { SignedIn }
+import ./state { Hotel, State, supervisor_role }
+
+// Who is asking, with the cleaner's or the hotel's id.
+pub type Viewer = supervisor | cleaner(Text) | hotel(Text)
+
+pub fn viewer_for(state: State, caller: SignedIn<Text>) -> Viewer {
+  claim if succeeds {
+    match result {
+      :supervisor => caller.role >= supervisor_role
+      :cleaner(id) => id == caller.id and state.accounts.row(id) == some(:cleaner)
+      :hotel(id) => state.accounts.row(caller.id) == some(:hotel(id))
+    }
+  }
+
+  if caller.role >= supervisor_role { return :supervisor }
+  match state.accounts.get(caller.id) {
+    some(:cleaner) => :cleaner(caller.id)
+    some(:hotel(id)) => :hotel(id)
+    none => fail error.forbidden()
+  }
+}
+
+pub fn Viewer.may_see_hotel(self, id: Str) -> Bool {
+  match self {
+    :supervisor | :cleaner(_) => true
+    :hotel(own) => own == id
+  }
+}
+
+// A row that the viewer may not see gets 404, as if it didn't exist.
+pub fn hotel(state: State, viewer: Viewer, id: Str) -> Hotel {
+  if not viewer.may_see_hotel(id) { fail error.not_found() }
+  error.found(state.hotels.get(id))
+}
