@@ -2,7 +2,7 @@
 // this module.
 import error
 import server/http { SignedIn }
-import ./state { Hotel, State, supervisor_role }
+import ./state { Hotel, State, supervisor_role, supervisors, Visit }
 
 // Who is asking, with the cleaner's or the hotel's id.
 pub type Viewer = supervisor | cleaner(Text) | hotel(Text)
@@ -24,6 +24,14 @@ pub fn viewer_for(state: State, caller: SignedIn<Text>) -> Viewer {
   }
 }
 
+// The index key that the viewer's lists are kept under.
+pub fn Viewer.audience(self) -> Text {
+  match self {
+    :supervisor => supervisors
+    :cleaner(id) | :hotel(id) => id
+  }
+}
+
 pub fn Viewer.may_see_hotel(self, id: Str) -> Bool {
   match self {
     :supervisor | :cleaner(_) => true
@@ -35,4 +43,12 @@ pub fn Viewer.may_see_hotel(self, id: Str) -> Bool {
 pub fn hotel(state: State, viewer: Viewer, id: Str) -> Hotel {
   if not viewer.may_see_hotel(id) { fail error.not_found() }
   error.found(state.hotels.get(id))
+}
+
+pub fn Viewer.may_see_visit(self, visit: Visit) -> Bool {
+  match self {
+    :supervisor => true
+    :cleaner(id) => visit.cleaner == id
+    :hotel(id) => visit.hotel == id
+  }
 }

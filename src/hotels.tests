@@ -23,3 +23,18 @@ test "a hotel doesn't see the agency's other hotels" with scenarios {
     expect boss.get("/hotels?from={first.text_at("next")}").text_at("items.0.name") == "Savoy"
   })
 }
+
+test "a room's new type applies to later visits only" with scenarios {
+  with_server(() => {
+    (site, other) = (scenes.add_site("astor"), scenes.add_site("savoy"))
+    rooms = "/hotels/{site.hotel}/rooms"
+    _ = scenes.try_schedule(site, "2027-03-01")
+    expect site.boss.put("{rooms}/101", `{"room_type":"suite"}`).status() == 200
+    expect site.boss.put("/hotels/nowhere/rooms/101", `{"room_type":"suite"}`).status() == 404
+
+    expect site.desk.get(rooms).text_at("items.0.room_type") == "suite"
+    expect other.desk.get(rooms).status() == 404
+    expect scenes.try_schedule(site, "2027-03-01").text_at("room_type") == "double"
+    expect scenes.try_schedule(site, "2027-03-02").text_at("room_type") == "suite"
+  })
+}

@@ -12,10 +12,12 @@ import server/saved_state
 import ./accounts
 import ./hotels
 import ./state { admin_role, database, supervisor_role }
+import ./visits
 
 fn add_routes(edit router: http.Router<Text>) {
   accounts.add_routes(edit router)
   hotels.add_routes(edit router)
+  visits.add_routes(edit router)
   router.health("/healthz", () => true)
 }
 

@@ -22,3 +22,26 @@ pub fn add_account(by: TestClient, name: Str, kind: Str, hotel: Text? = none) ->
   fields = json.object().put("name", name).put("password", "{name} password").put("kind", kind)
   by.post("/accounts", fields.put("hotel", hotel).finish())
 }
+
+// A hotel whose room 101 is a double, with its front desk and a cleaner.
+pub data Site {
+  boss: TestClient,
+  desk: TestClient,
+  cleaner: TestClient,
+  hotel: Text,
+  cleaner_id: Text,
+}
+
+pub fn add_site(name: Str) -> Site {
+  boss = log_in("boss")
+  hotel = add_hotel(boss, name)
+  expect boss.put("/hotels/{hotel}/rooms/101", `{"room_type":"double"}`).status() == 200
+  expect add_account(boss, "{name}-desk", "hotel", hotel).status() == 201
+  cleaner_id = add_account(boss, "{name}-cleaner", "cleaner").text_at("id")
+  Site { boss, desk: log_in("{name}-desk"), cleaner: log_in("{name}-cleaner"), hotel, cleaner_id }
+}
+
+pub fn try_schedule(site: Site, day: Str, round: Int = 1, room: Str = "101") -> Reply {
+  place = json.object().put("hotel", site.hotel).put("room", room).put("cleaner", site.cleaner_id)
+  site.boss.post("/visits", place.put("day", day).put("round", round).finish())
+}

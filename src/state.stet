@@ -1,4 +1,5 @@
 // The stored data, and the rules that every change to it has to follow.
+import time { Date }
 import server/saved_state { Tx }
 import server/store
 
@@ -14,9 +15,39 @@ pub data Hotel { name: Name }
 // What a member who isn't a supervisor is. A hotel's account holds that hotel's id.
 pub type Account = cleaner | hotel(Text)
 
+// A room type belongs to its hotel, since one hotel's doubles don't look like another's.
+pub data Room { room_type: Name }
+
+// Tells apart the cleanings of one room on one day.
+pub type Round = Int where 1 <= it
+
+// One cleaning of one room. It keeps the type that the room had when it was scheduled.
+pub data Visit { hotel: Text, room: Text, room_type: Text, day: Date, round: Round, cleaner: Text }
+
+pub type Slot = (Text, Text, Date, Int, Text)
+
+// No two visits have the same slot.
+pub fn Visit.slot(self) -> Slot { (@hotel, @room, @day, @round, @cleaner) }
+
+// A list is kept for each audience, which is a cleaner's id, a hotel's id, or this.
+pub const supervisors = "supervisors"
+
+pub data VisitIndexes { slot: store.Index<Slot>, audience: store.Index<(Text, Date)> }
+
+pub VisitIndexes is store.Indexes<Text, Visit> {
+  fn add_keys(edit self, _id: Text, visit: Visit) {
+    @slot.add_unique(visit.slot())
+    @audience.add((supervisors, visit.day))
+    @audience.add((visit.cleaner, visit.day))
+    @audience.add((visit.hotel, visit.day))
+  }
+}
+
 pub data State {
   accounts: store.Table<Text, Account> = store.Table(),  // by member id
   hotels: store.Table<Text, Hotel> = store.Table(),
+  rooms: store.Table<(Text, Text), Room> = store.Table(),  // by hotel id and room number
+  visits: store.Table<Text, Visit, store.InMemory, VisitIndexes> = store.Table(),
 }
 
 pub State is store.Tables
@@ -27,11 +58,15 @@ pub State is saved_state.Stored {
   keeps_members = true
 
   fn rules(before: State, after: State, edit tx: Tx) {
-    State { accounts, hotels } = after
+    State { accounts, hotels, rooms, visits } = after
 
     is_supervisor = tx.role >= supervisor_role
     set_up_by_supervisor = accounts.all_changes(before.accounts, (_, _, _) => is_supervisor)
       and hotels.all_changes(before.hotels, (_, _, _) => is_supervisor)
+      and rooms.all_changes(before.rooms, (_, _, _) => is_supervisor)
+      and visits.all_changes(before.visits, (_, _, _) => is_supervisor)
     tx.guard_rule("only a supervisor sets up the work", set_up_by_supervisor)
+
+    tx.guard_rule("a visit never changes", visits.all_old_rows(before.visits, _ => false))
   }
 }
