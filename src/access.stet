@@ -2,6 +2,8 @@
 // this module.
 import error
 import server/http { SignedIn }
+import server/saved_state { Tx }
+import ./photo { Photo }
 import ./state { Hotel, State, supervisor_role, supervisors, Visit }
 
 // Who is asking, with the cleaner's or the hotel's id.
@@ -51,4 +53,18 @@ pub fn Viewer.may_see_visit(self, visit: Visit) -> Bool {
     :cleaner(id) => visit.cleaner == id
     :hotel(id) => visit.hotel == id
   }
+}
+
+pub fn visit_to_photograph(state: State, tx: Tx, id: Str) -> Visit {
+  visit = error.found(state.visits.get(id))
+  if visit.cleaner != tx.user_id { fail error.not_found() }
+  visit
+}
+
+pub fn Viewer.may_see_photo(self, photo: Photo) -> Bool { @may_see_visit(photo.visit) }
+
+pub fn photo(state: State, viewer: Viewer, id: Str) -> Photo {
+  found = error.found(state.photos.get(id))
+  if not viewer.may_see_photo(found) { fail error.not_found() }
+  found
 }

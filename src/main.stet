@@ -11,6 +11,7 @@ import server/members
 import server/saved_state
 import ./accounts
 import ./hotels
+import ./photos
 import ./state { admin_role, database, supervisor_role }
 import ./visits
 
@@ -18,6 +19,7 @@ fn add_routes(edit router: http.Router<Text>) {
   accounts.add_routes(edit router)
   hotels.add_routes(edit router)
   visits.add_routes(edit router)
+  photos.add_routes(edit router)
   router.health("/healthz", () => true)
 }
 

@@ -1,7 +1,10 @@
 // Helpers for the tests that run the real server on a simulated network, disk and clock.
+import codec
 import json
 import server/scenarios { Reply, TestClient, anonymous, as_user }
+import ./fingerprint { Fingerprint }
 import ./main
+import ./samples { grid_with }
 
 pub fn with_server(scene: fn()) {
   scenarios.run(main.main, settings: ["ADMIN_NAME=boss", "ADMIN_PASSWORD=boss password"], scene)
@@ -44,4 +47,23 @@ pub fn add_site(name: Str) -> Site {
 pub fn try_schedule(site: Site, day: Str, round: Int = 1, room: Str = "101") -> Reply {
   place = json.object().put("hotel", site.hotel).put("room", room).put("cleaner", site.cleaner_id)
   site.boss.post("/visits", place.put("day", day).put("round", round).finish())
+}
+
+pub fn add_visit(site: Site, round: Int) -> Text {
+  try_schedule(site, "2027-03-01", round).text_at("id")
+}
+
+// A file that starts as a JPEG does.
+pub fn jpeg(content: Str) -> List<u8> {
+  start: List<u8> = [0xff, 0xd8, 0xff, 0xe0, 0, 16, 'J', 'F', 'I', 'F', 0]
+  concat([start, content])
+}
+
+pub fn with_grid(client: TestClient, print: Fingerprint) -> TestClient {
+  client.with_header("gray-grid", codec.hex(grid_with(print)))
+}
+
+// The site's cleaner sends a picture with this content, and a grid that has this fingerprint.
+pub fn send(site: Site, visit: Str, content: Str, print: Fingerprint) -> Reply {
+  with_grid(site.cleaner, print).call_with_bytes("POST", "/visits/{visit}/photos", jpeg(content))
 }

@@ -2,6 +2,9 @@
 import time { Date }
 import server/saved_state { Tx }
 import server/store
+import ./distance_index { DistanceIndex }
+import ./fingerprint { Grid }
+import ./photo { Photo }
 
 // Cleaners and hotels have role 0. An admin is a supervisor who also manages other supervisors.
 pub const supervisor_role = 1
@@ -43,22 +46,37 @@ pub VisitIndexes is store.Indexes<Text, Visit> {
   }
 }
 
+pub data PhotoIndexes { visit: store.Index<Text> }
+
+pub PhotoIndexes is store.Indexes<Text, Photo> {
+  fn add_keys(edit self, _id: Text, photo: Photo) { @visit.add(photo.visit_id) }
+}
+
 pub data State {
   accounts: store.Table<Text, Account> = store.Table(),  // by member id
   hotels: store.Table<Text, Hotel> = store.Table(),
   rooms: store.Table<(Text, Text), Room> = store.Table(),  // by hotel id and room number
   visits: store.Table<Text, Visit, store.InMemory, VisitIndexes> = store.Table(),
+  photos: store.Table<Text, Photo, store.InMemory, PhotoIndexes> = store.Table(),
+  grids: store.Table<Text, Grid> = store.Table(),  // by photo id
+  index: DistanceIndex = DistanceIndex(),          // by photo id
 }
 
 pub State is store.Tables
 
 pub const database = saved_state.Database<State>.new()
 
+// For an id that came from the State itself.
+pub fn State.photo(self, id: Str) -> Photo {
+  @photos.get(id) else panic("photos are never removed")
+}
+
 pub State is saved_state.Stored {
+  keeps_files = true
   keeps_members = true
 
   fn rules(before: State, after: State, edit tx: Tx) {
-    State { accounts, hotels, rooms, visits } = after
+    State { accounts, hotels, rooms, visits, photos, grids, index } = after
 
     is_supervisor = tx.role >= supervisor_role
     set_up_by_supervisor = accounts.all_changes(before.accounts, (_, _, _) => is_supervisor)
@@ -68,5 +86,20 @@ pub State is saved_state.Stored {
     tx.guard_rule("only a supervisor sets up the work", set_up_by_supervisor)
 
     tx.guard_rule("a visit never changes", visits.all_old_rows(before.visits, _ => false))
+
+    sent_by_cleaner = photos.all_changes(before.photos, (_, was, now) => match (was, now) {
+      (none, some(new)) => visits.get(new.visit_id) == new.visit and new.visit.cleaner == tx.user_id
+      else => true
+    })
+
+    tx.guard_rule("only a visit's cleaner sends its pictures", sent_by_cleaner)
+
+    is_kept = photos.all_changes(
+      before.photos,
+      (id, _, now) => now is not none and grids.has(id) and index.prints.has(id),
+    )
+      and grids.all_old_rows(before.grids, _ => false)
+      and index.prints.all_old_rows(before.index.prints, _ => false)
+    tx.guard_rule("a photo is kept for good, with its grid and its fingerprint", is_kept)
   }
 }

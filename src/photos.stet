@@ -1,0 +1,74 @@
+// The routes for sending, listing and downloading pictures.
+import error
+import server/attachments
+import server/http { Request, SignedIn }
+import server/rules
+import server/verbs { Verbs }
+import ./access
+import ./fingerprint { Fingerprint, grid_from_hex }
+import ./intake { max_picture_bytes, Upload }
+import ./photo { Photo }
+import ./photo_views { photo_view, PhotoView }
+import ./state { database }
+
+pub fn add_routes(edit router: http.Router<Text>) {
+  router.with(http.Options { max_body: max_picture_bytes, stream_body: true }, group => {
+    group.write_stream("POST /visits/:id/photos", upload)
+  })
+
+  router.read("GET /photos/:id", show)
+  router.stream("GET /photos/:id/picture", download)
+}
+
+data GridHeader is http.Header { gray_grid: Text }
+
+fn upload(
+  caller: SignedIn<Text>,
+  edit out: http.Stream,
+  id: Str,
+  request: Request,
+  sent: GridHeader,
+) {
+  grid = grid_from_hex(sent.gray_grid) else fail error.bad_request(
+    "gray-grid must be 32 by 32 gray values, as 2048 hex digits",
+    code: "bad_grid",
+  )
+  print = Fingerprint(grid)
+  attachments.receive_only(
+    [:jpeg, :png, :webp],
+    request,
+    rules.caller(caller),
+    database.upload_folder(),
+    max_picture_bytes,
+    edit out,
+    database,
+    (state, tx) => {
+      _ = access.visit_to_photograph(state, tx, id)
+      copy id
+    },
+    (state, tx, file, file_type) => {
+      visit = access.visit_to_photograph(state, tx, id)
+      arrived = Upload { visit_id: id, visit, file, media_type: file_type.media_type, grid, print }
+      match intake.submit(edit state, edit tx, arrived) {
+        :added(new) => http.json_of(201, photo_view(new, state.photo(new)))
+        :retry(first) => http.json_of(200, photo_view(first, state.photo(first)))
+      }
+    },
+  )
+}
+
+fn show(caller: SignedIn<Text>, request: Request, id: Str) -> PhotoView {
+  database.read(request, state => {
+    photo_view(id, access.photo(state, access.viewer_for(state, caller), id))
+  })
+}
+
+fn download(caller: SignedIn<Text>, edit out: http.Stream, id: Str, request: Request) {
+  photo = database.read(request, state => access.photo(state, access.viewer_for(state, caller), id))
+  send_picture(request, id, photo, edit out)
+}
+
+pub fn send_picture(request: Request, id: Str, photo: Photo, edit out: http.Stream) {
+  name = "{photo.visit.day}-{id}.{photo.media_type.trim_prefix("image/")}"
+  attachments.send(request, database.upload_folder(), photo.file, photo.media_type, name, edit out)
+}

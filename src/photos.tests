@@ -1,0 +1,55 @@
+import server/scenarios { kill, start }
+import ./samples { print_of }
+import ./scenes { add_site, add_visit, jpeg, send, with_grid, with_server }
+
+test "a hotel downloads the picture that was sent, even after a crash" with scenarios {
+  with_server(() => {
+    (site, other) = (add_site("astor"), add_site("savoy"))
+    sent = send(site, add_visit(site, 1), "a", print_of(1))
+    expect sent.status() == 201 and sent.text_at("room") == "101"
+
+    kill()
+    start([])
+    picture = site.desk.get(sent.text_at("picture"))
+    expect picture.bytes() == jpeg("a") and picture.header("content-type") == "image/jpeg"
+    for outsider in [other.desk, other.cleaner] {
+      expect outsider.get(sent.text_at("picture")).status() == 404
+      expect outsider.get("/photos/{sent.text_at("id")}").status() == 404
+    }
+  })
+}
+
+test "an upload needs the visit's own cleaner, a grid and a picture" with scenarios {
+  with_server(() => {
+    (site, other) = (add_site("astor"), add_site("savoy"))
+    path = "/visits/{add_visit(site, 1)}/photos"
+    for client in [site.boss, site.desk, other.cleaner] {
+      expect with_grid(client, print_of(1)).call_with_bytes("POST", path, jpeg("a")).status() == 404
+    }
+
+    expect site.cleaner.call_with_bytes("POST", path, jpeg("a")).status() == 400
+    short = site.cleaner.with_header("gray-grid", "00ff")
+    expect short.call_with_bytes("POST", path, jpeg("a")).text_at("error") == "bad_grid"
+    for body in ["", "<html>not a picture</html>"] {
+      expect with_grid(site.cleaner, print_of(1)).call_with_bytes("POST", path, body).status()
+        == 415
+    }
+  })
+}
+
+test "a retry gets the first photo, even once the visit is full" with scenarios {
+  with_server(() => {
+    site = add_site("astor")
+    visit = add_visit(site, 1)
+    first = send(site, visit, "0", print_of(0))
+    for seed in 1..50 {
+      expect send(site, visit, "{seed}", print_of(seed)).status() == 201
+    }
+
+    expect send(site, visit, "50", print_of(50)).text_at("error") == "too_many_photos"
+
+    again = send(site, visit, "0", print_of(0))
+    expect again.status() == 200 and again.body == first.body
+    expect site.desk.get(again.text_at("picture")).bytes() == jpeg("0")
+  })
+}
