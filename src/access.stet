@@ -61,9 +61,20 @@ pub fn visit_to_photograph(state: State, tx: Tx, id: Str) -> Visit {
   visit
 }
 
-pub fn Viewer.may_see_photo(self, photo: Photo) -> Bool { @may_see_visit(photo.visit) }
+pub fn Viewer.may_see_photo(self, photo: Photo) -> Bool {
+  @may_see_visit(photo.visit) and (self is not :hotel(_) or photo.status() == :accepted)
+}
 
 pub fn photo(state: State, viewer: Viewer, id: Str) -> Photo {
+  claim succeeds
+    == (state.photos.row(id) is some(saved) and match viewer {
+      :supervisor => true
+      :cleaner(cleaner) => saved.visit.cleaner == cleaner
+      :hotel(own) => saved.visit.hotel == own and saved.status() == :accepted
+    })
+
+  claim if succeeds { state.photos.row(id) == result }
+
   found = error.found(state.photos.get(id))
   if not viewer.may_see_photo(found) { fail error.not_found() }
   found

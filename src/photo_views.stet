@@ -1,10 +1,11 @@
 // What a reply says about a photo.
 import json { Json }
 import time { Date }
-import ./photo { Photo }
+import ./photo { Photo, Status }
 
 pub data PhotoView is Json {
   id: Text,
+  status: Status,
   visit: Text,
   hotel: Text,
   room: Text,
@@ -19,6 +20,7 @@ pub data PhotoView is Json {
 pub fn photo_view(id: Str, photo: Photo) -> PhotoView {
   PhotoView {
     id,
+    status: photo.status(),
     visit: photo.visit_id,
     hotel: photo.visit.hotel,
     room: photo.visit.room,

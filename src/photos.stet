@@ -6,9 +6,10 @@ import server/rules
 import server/verbs { Verbs }
 import ./access
 import ./fingerprint { Fingerprint, grid_from_hex }
-import ./intake { max_picture_bytes, Upload }
+import ./intake { max_picture_bytes }
 import ./photo { Photo }
 import ./photo_views { photo_view, PhotoView }
+import ./screening { Upload }
 import ./state { database }
 
 pub fn add_routes(edit router: http.Router<Text>) {

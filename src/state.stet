@@ -3,7 +3,7 @@ import time { Date }
 import server/saved_state { Tx }
 import server/store
 import ./distance_index { DistanceIndex }
-import ./fingerprint { Grid }
+import ./fingerprint { Fingerprint, Grid }
 import ./photo { Photo }
 
 // Cleaners and hotels have role 0. An admin is a supervisor who also manages other supervisors.
@@ -46,10 +46,13 @@ pub VisitIndexes is store.Indexes<Text, Visit> {
   }
 }
 
-pub data PhotoIndexes { visit: store.Index<Text> }
+pub data PhotoIndexes { visit: store.Index<Text>, sha256: store.Index<Text> }
 
 pub PhotoIndexes is store.Indexes<Text, Photo> {
-  fn add_keys(edit self, _id: Text, photo: Photo) { @visit.add(photo.visit_id) }
+  fn add_keys(edit self, _id: Text, photo: Photo) {
+    @visit.add(photo.visit_id)
+    @sha256.add(photo.file.sha256)
+  }
 }
 
 pub data State {
@@ -66,9 +69,13 @@ pub State is store.Tables
 
 pub const database = saved_state.Database<State>.new()
 
-// For an id that came from the State itself.
+// These are for an id that came from the State itself.
 pub fn State.photo(self, id: Str) -> Photo {
   @photos.get(id) else panic("photos are never removed")
+}
+
+pub fn State.print(self, id: Str) -> Fingerprint {
+  @index.prints.get(id) else panic("every photo has a fingerprint")
 }
 
 pub State is saved_state.Stored {

@@ -1,0 +1,106 @@
+// Compares an upload with the earlier photos, to tell a retry and a possible reuse from a fresh
+// picture.
+import server/attachments
+import ./distance_index { Radius }
+import ./fingerprint { distance, Fingerprint, Grid }
+import ./photo { Flag, Match }
+import ./state { State, Visit }
+
+pub data Upload {
+  visit_id: Text,
+  visit: Visit,
+  file: attachments.File,
+  media_type: Text,
+  grid: Grid,
+  print: Fingerprint,
+}
+
+// A phone may compress a picture again before it retries, which moves the fingerprint about this
+// far.
+const recompression_distance = 8
+
+// A covered lens matches every other covered lens, so a flag can't list all of its matches.
+const max_listed_matches = 10
+
+// Whether the upload is the photo `id`, sent again for the same visit.
+pub spec fn is_retry_of(state: State, upload: Upload, threshold: Int, id: Text) -> Bool {
+  state.photos.row(id) is some(earlier)
+    and earlier.visit_id == upload.visit_id
+    and (earlier.file.sha256 == upload.file.sha256
+      or state.index.is_near(id, upload.print, max(threshold, 8)))
+}
+
+// Whether the photo `id` is another visit's, and is the same file or unusually close.
+pub spec fn is_match(state: State, upload: Upload, threshold: Int, id: Text) -> Bool {
+  state.photos.row(id) is some(earlier)
+    and earlier.visit_id != upload.visit_id
+    and (earlier.file.sha256 == upload.file.sha256
+      or state.index.is_near(id, upload.print, threshold))
+}
+
+// Returns the photo of the upload's own visit that it repeats.
+pub fn retried_photo(state: State, upload: Upload, threshold: Radius) -> Text? {
+  claim match result {
+    some(id) => is_retry_of(state, upload, threshold, id)
+    none => every id: Text { not is_retry_of(state, upload, threshold, id) }
+  }
+
+  own_photos = state.photos.all_with_key(it => it.visit, upload.visit_id).keys()
+  repeated = own_photos.map(id => compare(state, upload, id)).filter(found => {
+    found.is_same_file or found.distance <= max(threshold, recompression_distance)
+  })
+
+  repeated.min_by(closeness)?.photo_id
+}
+
+pub fn flag_for(state: State, upload: Upload, threshold: Radius) -> Flag? {
+  claim match result {
+    some(flag) => flag.threshold == threshold
+      and every found in flag.matches { is_match(state, upload, threshold, found.photo_id) }
+    none => every id: Text { not is_match(state, upload, threshold, id) }
+  }
+
+  matches = all_matches(state, upload, threshold).sorted_by(closeness)
+  if matches.is_empty() { return none }
+  Flag { threshold, matches: matches.first_items(max_listed_matches), match_count: matches.size }
+}
+
+fn all_matches(state: State, upload: Upload, threshold: Radius) -> List<Match> {
+  claim every found in result { is_match(state, upload, threshold, found.photo_id) }
+  claim every id: Text {
+    if is_match(state, upload, threshold, id) {
+      any found in result { found.photo_id == id }
+    }
+  }
+
+  // The grid is the sender's word, so a file that's been seen before counts whatever its grid is.
+  var candidates = state.index.near(upload.print, threshold)
+  candidates.extend(state.photos.all_with_key(it => it.sha256, upload.file.sha256).keys())
+
+  var matches = List<Match>()
+  for id in candidates {
+    invariant every found in matches { is_match(state, upload, threshold, found.photo_id) }
+    invariant every other: Text {
+      if is_match(state, upload, threshold, other) and not _rest.has(other) {
+        any found in matches { found.photo_id == other }
+      }
+    }
+
+    if state.photo(id).visit_id != upload.visit_id { matches.push(compare(state, upload, id)) }
+  }
+
+  matches
+}
+
+fn compare(state: State, upload: Upload, id: Str) -> Match {
+  Match {
+    photo_id: id,
+    distance: distance(state.print(id), upload.print),
+    is_same_file: state.photo(id).file.sha256 == upload.file.sha256,
+  }
+}
+
+// Ids are in order of time, so the likely original comes first in a tie.
+fn closeness(found: Match) -> (Bool, Int, Str) {
+  (not found.is_same_file, found.distance, found.photo_id)
+}

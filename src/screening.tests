@@ -1,0 +1,64 @@
+import tasks
+import server/scenarios
+import ./samples { flipped, print_of }
+import ./scenes { add_site, add_visit, send, with_server }
+
+test "another visit's picture is flagged up to the threshold, and accepted past it" with scenarios {
+  (bits, status) = each((0, "under_review"), (16, "under_review"), (17, "accepted"))
+  with_server(() => {
+    site = add_site("astor")
+    first = send(site, add_visit(site, 1), "a", print_of(1))
+    second = send(site, add_visit(site, 2), "b", flipped(print_of(1), bits))
+    expect second.status() == 201 and second.text_at("status") == status
+
+    expect site.desk.get(first.text_at("picture")).status() == 200
+    expect site.desk.get(second.text_at("picture")).status() == if bits > 16 { 200 } else { 404 }
+  })
+}
+
+test "a reused file is flagged in another hotel, even with a forged grid" with scenarios {
+  with_server(() => {
+    (astor, savoy) = (add_site("astor"), add_site("savoy"))
+    _ = send(astor, add_visit(astor, 1), "a", print_of(1))
+    expect send(savoy, add_visit(savoy, 1), "a", print_of(2)).text_at("status") == "under_review"
+  })
+}
+
+test "a retry isn't flagged, even recompressed and after someone has copied the picture"
+    with scenarios {
+  with_server(() => {
+    (astor, savoy) = (add_site("astor"), add_site("savoy"))
+    visit = add_visit(astor, 1)
+    first = send(astor, visit, "a", print_of(1))
+    expect send(savoy, add_visit(savoy, 1), "a", print_of(1)).text_at("status") == "under_review"
+
+    for (content, bits) in [("a", 0), ("a", 100), ("smaller", 5), ("smallest", 16)] {
+      again = send(astor, visit, content, flipped(print_of(1), bits))
+      expect again.status() == 200 and again.body == first.body
+    }
+
+    bathroom = send(astor, visit, "bathroom", flipped(print_of(1), 17))
+    expect bathroom.status() == 201 and bathroom.text_at("status") == "accepted"
+  })
+}
+
+test "retrying a flagged picture doesn't raise a second flag" with scenarios {
+  with_server(() => {
+    site = add_site("astor")
+    _ = send(site, add_visit(site, 1), "a", print_of(1))
+    visit = add_visit(site, 2)
+    flagged = send(site, visit, "b", print_of(1))
+    expect send(site, visit, "smaller", flipped(print_of(1), 3)).body == flagged.body
+  })
+}
+
+test "of two copies and a retry that arrive together, just one is flagged" with scenarios {
+  with_server(() => {
+    site = add_site("astor")
+    visits = [add_visit(site, 1), add_visit(site, 2)]
+    sent =
+      simulate(only: [], () => tasks.map_index(3, i => send(site, visits[i % 2], "a", print_of(1))))
+    expect sent[0].body == sent[2].body
+    expect sent[..2].map(reply => reply.text_at("status")).sorted() == ["accepted", "under_review"]
+  })
+}
