@@ -3,7 +3,7 @@
 import error
 import server/http { SignedIn }
 import server/saved_state { Tx }
-import ./photo { Photo }
+import ./photo { Flag, Photo }
 import ./state { Hotel, State, supervisor_role, supervisors, Visit }
 
 // Who is asking, with the cleaner's or the hotel's id.
@@ -78,4 +78,25 @@ pub fn photo(state: State, viewer: Viewer, id: Str) -> Photo {
   found = error.found(state.photos.get(id))
   if not viewer.may_see_photo(found) { fail error.not_found() }
   found
+}
+
+// A hotel isn't told that a picture was ever in doubt.
+pub fn Viewer.may_see_flags(self) -> Bool { self is not :hotel(_) }
+
+pub fn flag(state: State, viewer: Viewer, id: Str) -> Flag {
+  claim succeeds
+    == (state.photos.row(id) is some(saved)
+      and saved.flag is not none
+      and (viewer == :supervisor or viewer == :cleaner(saved.visit.cleaner)))
+  claim if succeeds { state.photos.row(id) is some(saved) and saved.flag == result }
+
+  if not viewer.may_see_flags() { fail error.not_found() }
+  error.found(photo(state, viewer, id).flag)
+}
+
+// A flag opens the earlier pictures that it lists to its cleaner, whoever sent them.
+pub fn matched_photo(state: State, viewer: Viewer, flagged_id: Str, earlier_id: Str) -> Photo {
+  is_listed = flag(state, viewer, flagged_id).matches.any(found => found.photo_id == earlier_id)
+  if not is_listed { fail error.not_found() }
+  state.photo(earlier_id)
 }

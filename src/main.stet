@@ -12,6 +12,7 @@ import server/saved_state
 import ./accounts
 import ./hotels
 import ./photos
+import ./reviews
 import ./state { admin_role, database, supervisor_role }
 import ./visits
 
@@ -20,6 +21,7 @@ fn add_routes(edit router: http.Router<Text>) {
   hotels.add_routes(edit router)
   visits.add_routes(edit router)
   photos.add_routes(edit router)
+  reviews.add_routes(edit router)
   router.health("/healthz", () => true)
 }
 

@@ -1,7 +1,10 @@
 // What a reply says about a photo.
+import codec
 import json { Json }
 import time { Date }
-import ./photo { Photo, Status }
+import ./access { Viewer }
+import ./photo { Flag, Match, Photo, Status }
+import ./state { State }
 
 pub data PhotoView is Json {
   id: Text,
@@ -15,9 +18,10 @@ pub data PhotoView is Json {
   size: Int,
   sha256: Text,
   picture: Text,
+  evidence: Text?,
 }
 
-pub fn photo_view(id: Str, photo: Photo) -> PhotoView {
+pub fn photo_view(viewer: Viewer, id: Str, photo: Photo) -> PhotoView {
   PhotoView {
     id,
     status: photo.status(),
@@ -30,5 +34,63 @@ pub fn photo_view(id: Str, photo: Photo) -> PhotoView {
     size: photo.file.blob.size,
     sha256: photo.file.sha256,
     picture: "/photos/{id}/picture",
+    evidence: if photo.flag is not none and viewer.may_see_flags() {
+      "/photos/{id}/evidence"
+    } else {
+      none
+    },
+  }
+}
+
+// This has the grids and the fingerprints, so that a cleaner can check each distance.
+pub data EvidenceView is Json {
+  photo: Text,
+  status: Status,
+  threshold: Int,
+  match_count: Int,
+  matches: List<MatchView>,
+  fingerprint: Text,
+  grid: Text,
+}
+
+// It doesn't say who sent the earlier picture.
+pub data MatchView {
+  photo: Text,
+  distance: Int,
+  same_file: Bool,
+  hotel: Text,
+  room: Text,
+  day: Date,
+  uploaded_at: Moment,
+  picture: Text,
+  fingerprint: Text,
+  grid: Text,
+}
+
+pub fn evidence_view(state: State, id: Str, flag: Flag) -> EvidenceView {
+  EvidenceView {
+    photo: id,
+    status: state.photo(id).status(),
+    threshold: flag.threshold,
+    match_count: flag.match_count,
+    matches: flag.matches.map(found => match_view(state, id, found)),
+    fingerprint: state.print(id).hex(),
+    grid: codec.hex(state.grid(id)),
+  }
+}
+
+fn match_view(state: State, flagged_id: Str, found: Match) -> MatchView {
+  earlier = state.photo(found.photo_id)
+  MatchView {
+    photo: found.photo_id,
+    distance: found.distance,
+    same_file: found.is_same_file,
+    hotel: earlier.visit.hotel,
+    room: earlier.visit.room,
+    day: earlier.visit.day,
+    uploaded_at: earlier.uploaded_at,
+    picture: "/photos/{flagged_id}/evidence/{found.photo_id}",
+    fingerprint: state.print(found.photo_id).hex(),
+    grid: codec.hex(state.grid(found.photo_id)),
   }
 }

@@ -50,9 +50,10 @@ fn upload(
     (state, tx, file, file_type) => {
       visit = access.visit_to_photograph(state, tx, id)
       arrived = Upload { visit_id: id, visit, file, media_type: file_type.media_type, grid, print }
+      sender = access.Viewer.cleaner(visit.cleaner)
       match intake.submit(edit state, edit tx, arrived) {
-        :added(new) => http.json_of(201, photo_view(new, state.photo(new)))
-        :retry(first) => http.json_of(200, photo_view(first, state.photo(first)))
+        :added(new) => http.json_of(201, photo_view(sender, new, state.photo(new)))
+        :retry(first) => http.json_of(200, photo_view(sender, first, state.photo(first)))
       }
     },
   )
@@ -60,7 +61,8 @@ fn upload(
 
 fn show(caller: SignedIn<Text>, request: Request, id: Str) -> PhotoView {
   database.read(request, state => {
-    photo_view(id, access.photo(state, access.viewer_for(state, caller), id))
+    viewer = access.viewer_for(state, caller)
+    photo_view(viewer, id, access.photo(state, viewer, id))
   })
 }
 

@@ -78,6 +78,8 @@ pub fn State.print(self, id: Str) -> Fingerprint {
   @index.prints.get(id) else panic("every photo has a fingerprint")
 }
 
+pub fn State.grid(self, id: Str) -> Grid { @grids.get(id) else panic("every photo has a grid") }
+
 pub State is saved_state.Stored {
   keeps_files = true
   keeps_members = true

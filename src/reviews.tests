@@ -1,0 +1,48 @@
+import codec
+import server/scenarios
+import ./samples { flipped, grid_with, print_of }
+import ./scenes { add_site, add_visit, jpeg, send, with_server }
+
+test "a cleaner sees the evidence, including another cleaner's picture but not their name"
+    with scenarios {
+  with_server(() => {
+    (astor, savoy) = (add_site("astor"), add_site("savoy"))
+    original = send(astor, add_visit(astor, 1), "a", print_of(1)).text_at("id")
+    unrelated = send(astor, add_visit(astor, 2), "b", print_of(2)).text_at("id")
+    path = send(savoy, add_visit(savoy, 1), "c", flipped(print_of(1), 3)).text_at("evidence")
+
+    evidence = savoy.cleaner.get(path)
+    expect evidence.body == savoy.boss.get(path).body
+    expect evidence.int_at("threshold") == 16 and evidence.int_at("matches.0.distance") == 3
+    expect evidence.text_at("fingerprint") == flipped(print_of(1), 3).hex()
+    expect evidence.text_at("matches.0.photo") == original
+    expect evidence.text_at("matches.0.grid") == codec.hex(grid_with(print_of(1)))
+    expect not evidence.contains(astor.cleaner_id) and not evidence.contains("astor-cleaner")
+
+    picture = evidence.text_at("matches.0.picture")
+    expect savoy.cleaner.get(picture).bytes() == jpeg("a")
+    expect savoy.cleaner.get("{path}/{unrelated}").status() == 404
+    expect astor.cleaner.get("/photos/{original}/evidence").status() == 404
+    for outsider in [savoy.desk, astor.desk, astor.cleaner] {
+      expect outsider.get(path).status() == 404 and outsider.get(picture).status() == 404
+    }
+  })
+}
+
+test "the evidence lists the ten closest matches, with the same file first" with scenarios {
+  with_server(() => {
+    site = add_site("astor")
+    for bits in reverse 1..=12 {
+      _ = send(site, add_visit(site, bits), "{bits}", flipped(print_of(1), bits))
+    }
+
+    evidence =
+      site.cleaner.get(send(site, add_visit(site, 13), "12", print_of(1)).text_at("evidence"))
+    distances = List.filled_by(
+      evidence.int_at("matches.size"),
+      at => evidence.int_at("matches.{at}.distance"),
+    )
+    expect distances == [12, 1, 2, 3, 4, 5, 6, 7, 8, 9] and evidence.int_at("match_count") == 12
+    expect evidence.json_at("matches.0.same_file") == "true"
+  })
+}
