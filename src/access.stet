@@ -61,6 +61,11 @@ pub fn visit_to_photograph(state: State, tx: Tx, id: Str) -> Visit {
   visit
 }
 
+pub fn photo_to_judge(state: State, tx: Tx, id: Str) -> Photo {
+  if tx.role < supervisor_role { fail error.forbidden() }
+  error.found(state.photos.get(id))
+}
+
 pub fn Viewer.may_see_photo(self, photo: Photo) -> Bool {
   @may_see_visit(photo.visit) and (self is not :hotel(_) or photo.status() == :accepted)
 }

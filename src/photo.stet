@@ -15,13 +15,38 @@ pub data Photo {
 }
 
 // Why a photo was held for review. It lists the closest matches, and counts them all.
-pub data Flag { threshold: Radius, matches: List<Match>, match_count: Int }
-  where 1 <= matches.size <= match_count
+pub data Flag {
+  threshold: Radius,
+  matches: List<Match>,
+  match_count: Int,
+  verdict: Verdict? = none,
+} where 1 <= matches.size <= match_count
 
 pub data Match { photo_id: Text, distance: Distance, is_same_file: Bool }
 
-pub type Status = accepted | under_review
+// `separate` says that the photo is a copy of none of its listed matches.
+pub type Finding = separate | reused
 
+pub type Note = Text where it.size <= 4_000
+
+pub data Verdict { finding: Finding, note: Note, supervisor: Text, given_at: Moment }
+
+pub type Status = accepted | under_review | rejected
+
+// A status isn't stored, so there's no way to reject a photo but a verdict.
 pub fn Photo.status(self) -> Status {
-  if @flag is none { :accepted } else { :under_review }
+  claim (result == :rejected) == (@flag?.verdict?.finding == :reused)
+  claim (result == :accepted) == (@flag is none or @flag?.verdict?.finding == :separate)
+
+  flag = @flag else return :accepted
+  verdict = flag.verdict else return :under_review
+  match verdict.finding {
+    :separate => :accepted
+    :reused => :rejected
+  }
+}
+
+pub fn Photo.with_verdict(self, verdict: Verdict) -> Photo {
+  flag = @flag else panic("only a flagged photo gets a verdict")
+  Photo { ..self, flag: Flag { ..flag, verdict } }
 }

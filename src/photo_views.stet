@@ -3,7 +3,7 @@ import codec
 import json { Json }
 import time { Date }
 import ./access { Viewer }
-import ./photo { Flag, Match, Photo, Status }
+import ./photo { Flag, Match, Photo, Status, Verdict }
 import ./state { State }
 
 pub data PhotoView is Json {
@@ -46,6 +46,7 @@ pub fn photo_view(viewer: Viewer, id: Str, photo: Photo) -> PhotoView {
 pub data EvidenceView is Json {
   photo: Text,
   status: Status,
+  verdict: Verdict?,
   threshold: Int,
   match_count: Int,
   matches: List<MatchView>,
@@ -71,6 +72,7 @@ pub fn evidence_view(state: State, id: Str, flag: Flag) -> EvidenceView {
   EvidenceView {
     photo: id,
     status: state.photo(id).status(),
+    verdict: flag.verdict,
     threshold: flag.threshold,
     match_count: flag.match_count,
     matches: flag.matches.map(found => match_view(state, id, found)),

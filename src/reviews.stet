@@ -1,14 +1,19 @@
-// The routes for a flag's evidence.
-import server/http { Request, SignedIn }
+// The routes for a flag's evidence and its verdict.
+import error
+import json { Json }
+import server/http { Request, Response, SignedIn, Staff }
+import server/saved_state { Tx }
 import server/verbs { Verbs }
 import ./access
-import ./photo_views { evidence_view, EvidenceView }
+import ./photo { Finding, Note, Verdict }
+import ./photo_views { evidence_view, EvidenceView, photo_view }
 import ./photos
-import ./state { database }
+import ./state { database, State }
 
 pub fn add_routes(edit router: http.Router<Text>) {
   router.read("GET /photos/:id/evidence", show_evidence)
   router.stream("GET /photos/:id/evidence/:earlier", download_match)
+  router.write("PUT /photos/:id/verdict", put_verdict)
 }
 
 fn show_evidence(caller: SignedIn<Text>, request: Request, id: Str) -> EvidenceView {
@@ -29,4 +34,32 @@ fn download_match(
   })
 
   photos.send_picture(request, earlier, photo, edit out)
+}
+
+data NewVerdict is Json { finding: Finding, note: Note = "" }
+
+fn put_verdict(caller: Staff<Text>, request: Request, id: Str, new: NewVerdict) -> Response {
+  database.write(request, caller, (state, tx) => {
+    judge(edit state, tx, id, new)
+    http.json_of(200, photo_view(:supervisor, id, state.photo(id)))
+  })
+}
+
+// A verdict is final. Repeating its finding changes nothing, and contradicting it fails.
+fn judge(edit state: State, tx: Tx, id: Str, new: NewVerdict) {
+  photo = access.photo_to_judge(state, tx, id)
+  flag = photo.flag else fail error.conflict("this picture wasn't flagged", code: "not_flagged")
+  if flag.verdict is some(first) {
+    if first.finding == new.finding { return }
+    fail error.conflict("this picture already has the opposite verdict", code: "already_judged")
+  }
+
+  verdict = Verdict {
+    finding: new.finding,
+    note: new.note,
+    supervisor: tx.user_id,
+    given_at: tx.now,
+  }
+
+  state.photos.put(id, photo.with_verdict(verdict))
 }

@@ -1,7 +1,8 @@
 import codec
+import tasks
 import server/scenarios
 import ./samples { flipped, grid_with, print_of }
-import ./scenes { add_site, add_visit, jpeg, send, with_server }
+import ./scenes { add_site, add_visit, give_verdict, jpeg, send, Site, with_server }
 
 test "a cleaner sees the evidence, including another cleaner's picture but not their name"
     with scenarios {
@@ -44,5 +45,67 @@ test "the evidence lists the ten closest matches, with the same file first" with
     )
     expect distances == [12, 1, 2, 3, 4, 5, 6, 7, 8, 9] and evidence.int_at("match_count") == 12
     expect evidence.json_at("matches.0.same_file") == "true"
+  })
+}
+
+fn add_flagged(site: Site) -> scenarios.Reply {
+  _ = send(site, add_visit(site, 1), "a", print_of(1))
+  send(site, add_visit(site, 2), "b", print_of(1))
+}
+
+test "a flagged picture waits however long it takes, and is accepted once it's found separate"
+    with scenarios {
+  with_server(() => {
+    site = add_site("astor")
+    flagged = add_flagged(site)
+    path = "/photos/{flagged.text_at("id")}"
+    scenarios.wait(48h)
+    expect site.cleaner.get(path).text_at("status") == "under_review"
+    for client in [site.cleaner, site.desk] {
+      expect give_verdict(client, flagged, "separate").status() == 403
+    }
+
+    expect give_verdict(site.boss, flagged, "separate").text_at("status") == "accepted"
+    expect site.desk.get("{path}/picture").bytes() == jpeg("b")
+    expect not site.desk.get(path).contains("evidence")
+      and site.desk.get("{path}/evidence").status() == 404
+  })
+}
+
+test "a rejected picture keeps its evidence, and a new one that looks like it gets its own review"
+    with scenarios {
+  with_server(() => {
+    site = add_site("astor")
+    flagged = add_flagged(site)
+    expect give_verdict(site.boss, flagged, "reused", "Same crease").text_at("status") == "rejected"
+    expect site.desk.get(flagged.text_at("picture")).status() == 404
+    expect site.cleaner.get(flagged.text_at("evidence")).text_at("verdict.note") == "Same crease"
+
+    again = send(site, flagged.text_at("visit"), "b", print_of(1))
+    expect again.status() == 200 and again.text_at("status") == "rejected"
+    retaken = send(site, flagged.text_at("visit"), "c", print_of(1))
+    expect retaken.status() == 201 and retaken.text_at("status") == "under_review"
+    expect site.cleaner.get(retaken.text_at("evidence")).int_at("match_count") == 1
+  })
+}
+
+test "of two opposite verdicts at once, one stands for good" with scenarios {
+  with_server(() => {
+    site = add_site("astor")
+    (flagged, findings) = (add_flagged(site), ["separate", "reused"])
+    statuses = simulate(
+      only: [],
+      () => tasks.map_index(2, i => give_verdict(site.boss, flagged, findings[i]).status()),
+    )
+    expect statuses.sorted() == [200, 409]
+    expect findings.map(finding => give_verdict(site.boss, flagged, finding).status()) == statuses
+  })
+}
+
+test "only a flagged picture takes a verdict" with scenarios {
+  with_server(() => {
+    site = add_site("astor")
+    fresh = send(site, add_visit(site, 1), "a", print_of(1))
+    expect give_verdict(site.boss, fresh, "reused").text_at("error") == "not_flagged"
   })
 }

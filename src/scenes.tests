@@ -67,3 +67,9 @@ pub fn with_grid(client: TestClient, print: Fingerprint) -> TestClient {
 pub fn send(site: Site, visit: Str, content: Str, print: Fingerprint) -> Reply {
   with_grid(site.cleaner, print).call_with_bytes("POST", "/visits/{visit}/photos", jpeg(content))
 }
+
+// `photo` is the reply to an upload.
+pub fn give_verdict(by: TestClient, photo: Reply, finding: Str, note: Str = "") -> Reply {
+  verdict = json.object().put("finding", finding).put("note", note).finish()
+  by.put("/photos/{photo.text_at("id")}/verdict", verdict)
+}

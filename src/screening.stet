@@ -27,7 +27,8 @@ pub spec fn is_retry_of(state: State, upload: Upload, threshold: Int, id: Text) 
   state.photos.row(id) is some(earlier)
     and earlier.visit_id == upload.visit_id
     and (earlier.file.sha256 == upload.file.sha256
-      or state.index.is_near(id, upload.print, max(threshold, 8)))
+      or (earlier.status() != :rejected
+        and state.index.is_near(id, upload.print, max(threshold, 8))))
 }
 
 // Whether the photo `id` is another visit's, and is the same file or unusually close.
@@ -38,7 +39,8 @@ pub spec fn is_match(state: State, upload: Upload, threshold: Int, id: Text) -> 
       or state.index.is_near(id, upload.print, threshold))
 }
 
-// Returns the photo of the upload's own visit that it repeats.
+// Returns the photo of the upload's own visit that it repeats. A new file is never a retry of a
+// rejected photo, since it would then be rejected just for looking like it.
 pub fn retried_photo(state: State, upload: Upload, threshold: Radius) -> Text? {
   claim match result {
     some(id) => is_retry_of(state, upload, threshold, id)
@@ -46,9 +48,19 @@ pub fn retried_photo(state: State, upload: Upload, threshold: Radius) -> Text? {
   }
 
   own_photos = state.photos.all_with_key(it => it.visit, upload.visit_id).keys()
-  repeated = own_photos.map(id => compare(state, upload, id)).filter(found => {
-    found.is_same_file or found.distance <= max(threshold, recompression_distance)
-  })
+  var repeated = List<Match>()
+  for at, id in own_photos {
+    invariant every found in repeated { is_retry_of(state, upload, threshold, found.photo_id) }
+    invariant if repeated.is_empty() {
+      every done in 0..at { not is_retry_of(state, upload, threshold, own_photos[done]) }
+    }
+
+    found = compare(state, upload, id)
+    looks_the_same = found.distance <= max(threshold, recompression_distance)
+    if found.is_same_file or (looks_the_same and state.photo(id).status() != :rejected) {
+      repeated.push(found)
+    }
+  }
 
   repeated.min_by(closeness)?.photo_id
 }

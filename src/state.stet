@@ -110,5 +110,21 @@ pub State is saved_state.Stored {
       and grids.all_old_rows(before.grids, _ => false)
       and index.prints.all_old_rows(before.index.prints, _ => false)
     tx.guard_rule("a photo is kept for good, with its grid and its fingerprint", is_kept)
+
+    only_by_verdict = photos.all_changes(before.photos, (_, was, now) => match (was, now) {
+      (none, some(new)) => new.flag?.verdict is none
+      (some(waiting), some(judged)) => is_supervisor
+        and waiting.status() == :under_review
+        and judged.flag?.verdict is some(verdict)
+        and verdict.supervisor == tx.user_id
+        and judged == waiting.with_verdict(verdict)
+      (_, none) => false
+    })
+
+    kept_only_by_verdict = tx.keeps_rule(
+      "all that ever changes in a photo is one verdict, by a supervisor",
+      only_by_verdict,
+    )
+    proved require kept_only_by_verdict
   }
 }

@@ -1,0 +1,88 @@
+// These tests break each rule in `State.rules` on purpose. The routes never do, so nothing else
+// would notice if a rule were weakened or removed.
+import server/attachments
+import ./photo { Flag, Match, Verdict }
+import ./samples { grid_with, print_of }
+
+fn anns_visit() -> Visit {
+  day = Date.from_day_number(0)
+  Visit { hotel: "astor", room: "101", room_type: "double", day, round: 1, cleaner: "ann" }
+}
+
+fn flagged(distance: u8 = 3) -> Photo {
+  matches = [Match { photo_id: "earlier", distance, is_same_file: false }]
+  Photo {
+    visit_id: "visit",
+    visit: anns_visit(),
+    uploaded_at: Moment.epoch(),
+    file: attachments.fake_file(),
+    media_type: "image/jpeg",
+    flag: Flag { threshold: 16, matches, match_count: 1 },
+  }
+}
+
+fn rejection(supervisor: Str) -> Verdict {
+  Verdict { finding: :reused, note: "", supervisor, given_at: Moment.epoch() }
+}
+
+fn State.add(edit self, id: Str, take photo: Photo) {
+  @photos.insert(id, photo)
+  @grids.insert(id, grid_with(print_of(1)))
+  @index.insert(id, print_of(1))
+}
+
+// Returns whether the rules let `user_id` make this edit. Only Sue is a supervisor.
+fn is_allowed(user_id: Str, make_edit: fn(edit State)) -> Bool {
+  var before = State {}
+  before.visits.insert("visit", anns_visit())
+  before.add("waiting", flagged())
+  before.add("judged", flagged().with_verdict(rejection("sam")))
+
+  var after = copy before
+  var tx = saved_state.fake_tx(user_id, Moment.epoch(), role: Int(user_id == "sue"))
+  make_edit(edit after)
+  saved_state.run_rules(before, after, edit tx)
+  tx.broken_rule is none
+}
+
+fn may_put(user_id: Str, id: Str, photo: Photo) -> Bool {
+  is_allowed(user_id, state => state.photos.put(id, photo))
+}
+
+test "only a supervisor sets up the work" {
+  (user, may) = each(("sue", true), ("ann", false))
+  expect is_allowed(user, state => state.accounts.put("ann", :cleaner)) == may
+  expect is_allowed(user, state => state.hotels.put("astor", Hotel { name: "Astor" })) == may
+  expect is_allowed(user, state => state.rooms.put(("astor", "1"), Room { room_type: "suite" }))
+    == may
+  expect is_allowed(user, state => state.visits.put("next", Visit { ..anns_visit(), round: 2 }))
+    == may
+}
+
+test "a visit never changes" {
+  expect not is_allowed("sue", state => state.visits.put("visit", Visit {
+    ..anns_visit(),
+    round: 2,
+  }))
+}
+
+test "only a visit's cleaner sends its pictures" {
+  expect is_allowed("ann", state => state.add("new", flagged()))
+  expect not is_allowed("sue", state => state.add("new", flagged()))
+  expect not is_allowed("ann", state => state.add("new", Photo { ..flagged(), visit_id: "other" }))
+}
+
+test "a photo is kept for good, with its grid and its fingerprint" {
+  expect not may_put("ann", "new", flagged())
+  expect not is_allowed("sue", state => state.photos.remove("waiting"))
+  expect not is_allowed("sue", state => state.grids.remove("waiting"))
+}
+
+test "all that ever changes in a photo is one verdict, by a supervisor" {
+  expect may_put("sue", "waiting", flagged().with_verdict(rejection("sue")))
+  expect not may_put("ann", "waiting", flagged().with_verdict(rejection("ann")))
+  expect not may_put("sue", "waiting", flagged().with_verdict(rejection("sam")))
+  expect not may_put("sue", "waiting", flagged(distance: 0).with_verdict(rejection("sue")))
+  expect not may_put("sue", "judged", flagged().with_verdict(rejection("sue")))
+  expect not is_allowed("ann", state => state.add("new", flagged().with_verdict(rejection("sue"))))
+}
