@@ -55,10 +55,14 @@ pub fn Viewer.may_see_visit(self, visit: Visit) -> Bool {
   }
 }
 
+pub fn visit(state: State, viewer: Viewer, id: Str) -> Visit {
+  found = error.found(state.visits.get(id))
+  if not viewer.may_see_visit(found) { fail error.not_found() }
+  found
+}
+
 pub fn visit_to_photograph(state: State, tx: Tx, id: Str) -> Visit {
-  visit = error.found(state.visits.get(id))
-  if visit.cleaner != tx.user_id { fail error.not_found() }
-  visit
+  visit(state, :cleaner(tx.user_id), id)
 }
 
 pub fn photo_to_judge(state: State, tx: Tx, id: Str) -> Photo {

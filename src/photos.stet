@@ -1,5 +1,6 @@
 // The routes for sending, listing and downloading pictures.
 import error
+import time { Date }
 import server/attachments
 import server/http { Request, SignedIn }
 import server/rules
@@ -7,7 +8,8 @@ import server/verbs { Verbs }
 import ./access
 import ./fingerprint { Fingerprint, grid_from_hex }
 import ./intake { max_picture_bytes }
-import ./photo { Photo }
+import ./paging { listing, Listing, PageSize, Paging }
+import ./photo { Photo, Status }
 import ./photo_views { photo_view, PhotoView }
 import ./screening { Upload }
 import ./state { database }
@@ -17,6 +19,8 @@ pub fn add_routes(edit router: http.Router<Text>) {
     group.write_stream("POST /visits/:id/photos", upload)
   })
 
+  router.read("GET /visits/:id/photos", list_for_visit)
+  router.read("GET /photos", list)
   router.read("GET /photos/:id", show)
   router.stream("GET /photos/:id/picture", download)
 }
@@ -57,6 +61,44 @@ fn upload(
       }
     },
   )
+}
+
+fn list_for_visit(
+  caller: SignedIn<Text>,
+  request: Request,
+  id: Str,
+  paging: Paging,
+) -> Listing<PhotoView> {
+  database.read(request, state => {
+    viewer = access.viewer_for(state, caller)
+    _ = access.visit(state, viewer, id)
+    photos = state.photos.all_with_key(it => it.visit, id)
+    listing(
+      photos.page(paging.from, paging.limit, (key, photo) => view_if_seen(viewer, key, photo))
+    )
+  })
+}
+
+data Wanted is http.Query {
+  status: Status = :accepted,
+  since: Date?,
+  from: Text = "",
+  limit: PageSize = 50,
+}
+
+// Lists the viewer's photos in order of their visits' days.
+fn list(caller: SignedIn<Text>, request: Request, wanted: Wanted) -> Listing<PhotoView> {
+  database.read(request, state => {
+    viewer = access.viewer_for(state, caller)
+    (audience, status) = (viewer.audience(), wanted.status.name)
+    var photos = state.photos.all_by(it => it.audience).under((audience, status))
+    if wanted.since is some(day) { photos = photos.from((audience, status, day)) }
+    listing(photos.page(wanted.from, wanted.limit, (id, photo) => view_if_seen(viewer, id, photo)))
+  })
+}
+
+fn view_if_seen(viewer: access.Viewer, id: Str, photo: Photo) -> PhotoView? {
+  if viewer.may_see_photo(photo) { photo_view(viewer, id, photo) } else { none }
 }
 
 fn show(caller: SignedIn<Text>, request: Request, id: Str) -> PhotoView {

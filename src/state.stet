@@ -46,12 +46,21 @@ pub VisitIndexes is store.Indexes<Text, Visit> {
   }
 }
 
-pub data PhotoIndexes { visit: store.Index<Text>, sha256: store.Index<Text> }
+pub data PhotoIndexes {
+  visit: store.Index<Text>,
+  sha256: store.Index<Text>,
+  audience: store.Index<(Text, Text, Date)>,
+}
 
 pub PhotoIndexes is store.Indexes<Text, Photo> {
   fn add_keys(edit self, _id: Text, photo: Photo) {
     @visit.add(photo.visit_id)
     @sha256.add(photo.file.sha256)
+
+    (visit, status) = (photo.visit, photo.status())
+    @audience.add((supervisors, status.name, visit.day))
+    @audience.add((visit.cleaner, status.name, visit.day))
+    @audience.add((visit.hotel, status.name, visit.day))
   }
 }
 
