@@ -12,6 +12,7 @@ pub fn add_routes(edit router: http.Router<Text>) {
   router.read("GET /hotels", list_hotels)
   router.write("PUT /hotels/:id/rooms/:number", put_room)
   router.read("GET /hotels/:id/rooms", list_rooms)
+  router.read("GET /hotels/:id/thresholds", list_thresholds)
 }
 
 data NewHotel is Json { name: Name }
@@ -61,6 +62,29 @@ fn list_rooms(
     _ = access.hotel(state, access.viewer_for(state, caller), id)
     listing(state.rooms.all().under(id).page(paging.from, paging.limit, ((_, number), room) => {
       RoomView { number, room_type: room.room_type }
+    }))
+  })
+}
+
+data ThresholdView is Json { room_type: Text, threshold: Int, typical_distance: Int?, samples: Int }
+
+// Lists what has been learned about each room type.
+fn list_thresholds(
+  _: Staff<Text>,
+  request: Request,
+  id: Str,
+  paging: Paging,
+) -> Listing<ThresholdView> {
+  database.read(request, state => {
+    if not state.hotels.has(id) { fail error.not_found() }
+    calibrations = state.calibrations.all().under(id)
+    listing(calibrations.page(paging.from, paging.limit, ((_, room_type), learned) => {
+      ThresholdView {
+        room_type,
+        threshold: learned.threshold(),
+        typical_distance: learned.typical_distance(),
+        samples: learned.samples.size,
+      }
     }))
   })
 }

@@ -1,6 +1,7 @@
 // What becomes of an upload.
 import error
 import server/saved_state { Tx }
+import ./learning
 import ./photo { Photo }
 import ./screening { is_match, is_retry_of, Upload }
 import ./state { State }
@@ -9,16 +10,16 @@ import ./state { State }
 pub const max_picture_bytes = 20 << 20
 pub const max_photos_per_visit = 50
 
-const threshold = 16
-
 // The id of the new photo, or of the one that was sent again.
 pub type Outcome = added(Text) | retry(Text)
 
 // This searches and saves in one change, so two copies that arrive together can't miss each other.
 pub fn submit(edit state: State, edit tx: Tx, upload: Upload) -> Outcome {
+  spec learned = (old state).calibration(upload.visit).threshold()
+
   // A retry changes nothing, so it can't raise a flag.
   claim every id: Text {
-    if is_retry_of(old state, upload, threshold, id) {
+    if is_retry_of(old state, upload, learned, id) {
       succeeds and result is :retry(_) and identical(state, old state)
     }
   }
@@ -33,12 +34,13 @@ pub fn submit(edit state: State, edit tx: Tx, upload: Upload) -> Outcome {
       and state.index.prints.row(id) == upload.print
       and match new.flag {
         some(flag) => new.status() == :under_review
-          and every found in flag.matches { is_match(old state, upload, threshold, found.photo_id) }
+          and every found in flag.matches { is_match(old state, upload, learned, found.photo_id) }
         none => new.status() == :accepted
-          and every earlier: Text { not is_match(old state, upload, threshold, earlier) }
+          and every earlier: Text { not is_match(old state, upload, learned, earlier) }
       }
   }
 
+  threshold = state.calibration(upload.visit).threshold()
   if screening.retried_photo(state, upload, threshold) is some(id) { return :retry(id) }
   if state.photos.count_by(it => it.visit, upload.visit_id) >= max_photos_per_visit {
     fail error.conflict("this visit has too many pictures", code: "too_many_photos")
@@ -50,5 +52,6 @@ pub fn submit(edit state: State, edit tx: Tx, upload: Upload) -> Outcome {
   state.photos.insert(id, Photo { visit_id, visit, uploaded_at: tx.now, file, media_type, flag })
   state.grids.insert(id, grid)
   state.index.insert(id, print)
+  if flag is none { learning.learn_from_accepted(edit state, id) }
   :added(id)
 }

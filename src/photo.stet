@@ -17,6 +17,7 @@ pub data Photo {
 // Why a photo was held for review. It lists the closest matches, and counts them all.
 pub data Flag {
   threshold: Radius,
+  typical_distance: Distance?,  // between honest photos of its room type, if that was known yet
   matches: List<Match>,
   match_count: Int,
   verdict: Verdict? = none,

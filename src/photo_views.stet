@@ -48,6 +48,7 @@ pub data EvidenceView is Json {
   status: Status,
   verdict: Verdict?,
   threshold: Int,
+  typical_distance: Int?,
   match_count: Int,
   matches: List<MatchView>,
   fingerprint: Text,
@@ -74,6 +75,7 @@ pub fn evidence_view(state: State, id: Str, flag: Flag) -> EvidenceView {
     status: state.photo(id).status(),
     verdict: flag.verdict,
     threshold: flag.threshold,
+    typical_distance: flag.typical_distance,
     match_count: flag.match_count,
     matches: flag.matches.map(found => match_view(state, id, found)),
     fingerprint: state.print(id).hex(),

@@ -5,6 +5,7 @@ import server/http { Request, Response, SignedIn, Staff }
 import server/saved_state { Tx }
 import server/verbs { Verbs }
 import ./access
+import ./learning
 import ./photo { Finding, Note, Verdict }
 import ./photo_views { evidence_view, EvidenceView, photo_view }
 import ./photos
@@ -62,4 +63,5 @@ fn judge(edit state: State, tx: Tx, id: Str, new: NewVerdict) {
   }
 
   state.photos.put(id, photo.with_verdict(verdict))
+  if new.finding == :separate { learning.learn_from_accepted(edit state, id) }
 }

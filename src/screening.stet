@@ -74,7 +74,12 @@ pub fn flag_for(state: State, upload: Upload, threshold: Radius) -> Flag? {
 
   matches = all_matches(state, upload, threshold).sorted_by(closeness)
   if matches.is_empty() { return none }
-  Flag { threshold, matches: matches.first_items(max_listed_matches), match_count: matches.size }
+  Flag {
+    threshold,
+    typical_distance: state.calibration(upload.visit).typical_distance(),
+    matches: matches.first_items(max_listed_matches),
+    match_count: matches.size,
+  }
 }
 
 fn all_matches(state: State, upload: Upload, threshold: Radius) -> List<Match> {

@@ -2,6 +2,7 @@
 import time { Date }
 import server/saved_state { Tx }
 import server/store
+import ./calibration { Calibration }
 import ./distance_index { DistanceIndex }
 import ./fingerprint { Fingerprint, Grid }
 import ./photo { Photo }
@@ -27,6 +28,8 @@ pub type Round = Int where 1 <= it
 // One cleaning of one room. It keeps the type that the room had when it was scheduled.
 pub data Visit { hotel: Text, room: Text, room_type: Text, day: Date, round: Round, cleaner: Text }
 
+pub fn Visit.type_key(self) -> (Text, Text) { (@hotel, @room_type) }
+
 pub type Slot = (Text, Text, Date, Int, Text)
 
 // No two visits have the same slot.
@@ -50,6 +53,7 @@ pub data PhotoIndexes {
   visit: store.Index<Text>,
   sha256: store.Index<Text>,
   audience: store.Index<(Text, Text, Date)>,
+  accepted_of_type: store.Index<(Text, Text)>,
 }
 
 pub PhotoIndexes is store.Indexes<Text, Photo> {
@@ -61,6 +65,7 @@ pub PhotoIndexes is store.Indexes<Text, Photo> {
     @audience.add((supervisors, status.name, visit.day))
     @audience.add((visit.cleaner, status.name, visit.day))
     @audience.add((visit.hotel, status.name, visit.day))
+    if status == :accepted { @accepted_of_type.add(visit.type_key()) }
   }
 }
 
@@ -70,13 +75,18 @@ pub data State {
   rooms: store.Table<(Text, Text), Room> = store.Table(),  // by hotel id and room number
   visits: store.Table<Text, Visit, store.InMemory, VisitIndexes> = store.Table(),
   photos: store.Table<Text, Photo, store.InMemory, PhotoIndexes> = store.Table(),
-  grids: store.Table<Text, Grid> = store.Table(),  // by photo id
-  index: DistanceIndex = DistanceIndex(),          // by photo id
+  grids: store.Table<Text, Grid> = store.Table(),                        // by photo id
+  index: DistanceIndex = DistanceIndex(),                                // by photo id
+  calibrations: store.Table<(Text, Text), Calibration> = store.Table(),  // by `Visit.type_key`
 }
 
 pub State is store.Tables
 
 pub const database = saved_state.Database<State>.new()
+
+pub fn State.calibration(self, visit: Visit) -> Calibration {
+  @calibrations.get(visit.type_key()) else Calibration {}
+}
 
 // These are for an id that came from the State itself.
 pub fn State.photo(self, id: Str) -> Photo {
@@ -94,7 +104,7 @@ pub State is saved_state.Stored {
   keeps_members = true
 
   fn rules(before: State, after: State, edit tx: Tx) {
-    State { accounts, hotels, rooms, visits, photos, grids, index } = after
+    State { accounts, hotels, rooms, visits, photos, grids, index, calibrations: _ } = after
 
     is_supervisor = tx.role >= supervisor_role
     set_up_by_supervisor = accounts.all_changes(before.accounts, (_, _, _) => is_supervisor)

@@ -17,7 +17,7 @@ fn flagged(distance: u8 = 3) -> Photo {
     uploaded_at: Moment.epoch(),
     file: attachments.fake_file(),
     media_type: "image/jpeg",
-    flag: Flag { threshold: 16, matches, match_count: 1 },
+    flag: Flag { threshold: 16, typical_distance: none, matches, match_count: 1 },
   }
 }
 

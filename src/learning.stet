@@ -1,0 +1,23 @@
+// Teaches each room type's calibration from its photos.
+import ./fingerprint { distance }
+import ./state { State }
+
+// The index only reaches 31 bits, and honest photos are usually further apart than that. So a
+// sample comes from comparing with this many of the room type's latest photos.
+const compared_photos = 1_000
+
+// Call this once for each photo, as it's accepted.
+pub fn learn_from_accepted(edit state: State, id: Str) {
+  claim identical(state, State { ..old state, calibrations: state.calibrations })
+
+  (photo, print) = (state.photo(id), state.print(id))
+  same_type = state.photos.all_with_key(it => it.accepted_of_type, photo.visit.type_key())
+  same_visit = state.photos.all_with_key(it => it.visit, photo.visit_id).keys()
+  others =
+    same_type.reversed().limit(compared_photos).keys().filter(other => not same_visit.has(other))
+  nearest = others.map(other => distance(state.print(other), print)).min() else return
+
+  var calibration = state.calibration(photo.visit)
+  calibration.add_sample(nearest)
+  state.calibrations.put(photo.visit.type_key(), calibration)
+}
