@@ -1,6 +1,7 @@
 // Learns how close two photos of one room type have to be before that's unusual.
-import ./distance_index { max_radius }
+import ./distance_index { max_radius, Radius }
 import ./fingerprint { Distance }
+import ./photo { Finding }
 
 // However alike the rooms are, a picture that's all but identical to another is still reviewed.
 const min_threshold = 4
@@ -9,15 +10,27 @@ pub type Threshold = Int where min_threshold <= it <= max_radius
 const starting_threshold = 16
 const min_samples = 20
 
-// Older samples are forgotten, since rooms are refitted and cameras change.
+// Older samples and verdicts are forgotten, since rooms are refitted and cameras change.
 const max_samples = 200
+const max_verdicts = 100
+
+// The next copy may be disguised a little better than the one that was caught.
+const reuse_margin = 4
 
 // A sample is the distance from an accepted photo to the nearest one from another visit. It's the
 // nearest, and not a typical one, because that's the pair that decides whether a photo is flagged.
-pub data Calibration { samples: List<Distance> = [] }
+pub data Calibration { samples: List<Distance> = [], verdicts: List<JudgedPair> = [] }
+
+pub data JudgedPair { distance: Distance, finding: Finding }
 
 pub fn Calibration.add_sample(edit self, nearest: Distance) {
   @samples = (@samples + [nearest]).last_items(max_samples)
+}
+
+pub fn Calibration.add_verdict(edit self, pair: JudgedPair) {
+  // No threshold would have spared this flag, so it's no reason to let other pictures through.
+  if pair.finding == :separate and pair.distance <= min_threshold { return }
+  @verdicts = (@verdicts + [pair]).last_items(max_verdicts)
 }
 
 // Returns none until there are enough samples to go by.
@@ -32,7 +45,61 @@ fn Calibration.percentile(self, percent: Int) -> Distance? {
 
 // This is two thirds of the distance that nine honest photos in ten keep. The margin is for the
 // tenth, and a percentile isn't thrown by a few copies that got through.
-pub fn Calibration.threshold(self) -> Threshold {
+pub fn Calibration.baseline(self) -> Threshold {
   close = @percentile(10) else return starting_threshold
   (close * 2 / 3).clamp(min_threshold, max_radius)
+}
+
+pub fn Calibration.threshold(self) -> Threshold { refine(@baseline(), @verdicts) }
+
+// Returns the highest threshold that the baseline and the verdicts' votes add up to.
+fn refine(baseline: Threshold, verdicts: [JudgedPair]) -> Threshold {
+  claim result == min_threshold or result <= baseline + votes(verdicts, result)
+  claim every higher in result + 1..=max_radius { higher > baseline + votes(verdicts, higher) }
+
+  for threshold in reverse min_threshold..max_radius + 1 {
+    invariant every higher in threshold..=max_radius { higher > baseline + votes(verdicts, higher) }
+
+    if threshold <= baseline + verdicts.sum(pair => pair.vote_on(threshold)) { return threshold }
+  }
+
+  min_threshold
+}
+
+spec fn votes(verdicts: [JudgedPair], threshold: Radius) -> Int {
+  verdicts.sum(pair => pair.vote_on(threshold))
+}
+
+// A missed copy is worse than a needless review, so it has twice the weight.
+fn JudgedPair.vote_on(self, threshold: Int) -> Int {
+  match @finding {
+    :reused => if threshold <= @distance + reuse_margin { 2 } else { 0 }
+    :separate => if threshold >= @distance { -1 } else { 0 }
+  }
+}
+
+// A verdict never moves the threshold the wrong way, and one mistaken verdict can't move it far.
+pub proof fn one_more_verdict(
+  baseline: Threshold,
+  fewer: [JudgedPair],
+  more: [JudgedPair],
+  pair: JudgedPair,
+) {
+  require more == fewer + [pair]
+
+  spec shift = refine(baseline, more) - refine(baseline, fewer)
+  claim if pair.finding == :reused { 0 <= shift <= 2 } else { -1 <= shift <= 0 }
+
+  spec was = refine(baseline, fewer)
+  spec now = refine(baseline, more)
+  prove every at in 0..=max_radius { votes(more, at) == votes(fewer, at) + pair.vote_on(at) }
+  votes_fall(fewer, was - 1, was)
+  votes_fall(fewer, now - 2, now)
+  prove votes(more, was - 1) == votes(fewer, was - 1) + pair.vote_on(was - 1)
+  prove votes(more, was) == votes(fewer, was) + pair.vote_on(was)
+}
+
+proof fn votes_fall(verdicts: [JudgedPair], low: Int, high: Int) {
+  require 0 <= low <= high <= max_radius
+  claim votes(verdicts, high) <= votes(verdicts, low)
 }

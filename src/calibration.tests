@@ -21,3 +21,32 @@ test "a few odd samples don't count, and nor do old ones" {
   expect with_samples(List.filled(95, 36) + List.filled(5, 0)).threshold() == 24
   expect with_samples(List.filled(500, 9) + List.filled(200, 36)).threshold() == 24
 }
+
+// Returns the threshold after each verdict.
+fn thresholds_after(verdicts: [(Finding, Int)]) -> List<Int> {
+  var calibration = Calibration {}, thresholds = List<Int>()
+  for (finding, distance) in verdicts {
+    calibration.add_verdict(JudgedPair { distance, finding })
+    thresholds.push(calibration.threshold())
+  }
+
+  thresholds
+}
+
+test "needless flags lower the threshold, until it would have spared them" {
+  expect thresholds_after(List.filled(5, (Finding.separate, 14))) == [15, 14, 13, 13, 13]
+  expect thresholds_after(List.filled(50, (Finding.separate, 5))).last() == 4
+  expect thresholds_after(List.filled(50, (Finding.separate, 4))).last() == 16
+}
+
+test "copies that nearly got through raise the threshold, and obvious ones don't" {
+  expect thresholds_after(List.filled(3, (Finding.reused, 15))) == [18, 19, 19]
+  expect thresholds_after(List.filled(3, (Finding.reused, 2))) == [16, 16, 16]
+  expect thresholds_after(List.filled(50, (Finding.reused, 31))).last() == 31
+}
+
+test "a copy weighs as much as two needless flags, until it's forgotten" {
+  expect thresholds_after([(:reused, 15), (:separate, 15), (:separate, 15)]) == [18, 17, 16]
+  expect thresholds_after([(Finding.reused, 15)] + List.filled(100, (Finding.reused, 0)))[99..]
+    == [18, 16]
+}

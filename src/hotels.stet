@@ -66,7 +66,14 @@ fn list_rooms(
   })
 }
 
-data ThresholdView is Json { room_type: Text, threshold: Int, typical_distance: Int?, samples: Int }
+data ThresholdView is Json {
+  room_type: Text,
+  threshold: Int,
+  baseline: Int,
+  typical_distance: Int?,
+  samples: Int,
+  verdicts: Int,
+}
 
 // Lists what has been learned about each room type.
 fn list_thresholds(
@@ -82,8 +89,10 @@ fn list_thresholds(
       ThresholdView {
         room_type,
         threshold: learned.threshold(),
+        baseline: learned.baseline(),
         typical_distance: learned.typical_distance(),
         samples: learned.samples.size,
+        verdicts: learned.verdicts.size,
       }
     }))
   })

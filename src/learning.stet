@@ -1,5 +1,7 @@
-// Teaches each room type's calibration from its photos.
+// Teaches each room type's calibration from its photos and their verdicts.
+import ./calibration { JudgedPair }
 import ./fingerprint { distance }
+import ./photo { Finding, Flag }
 import ./state { State }
 
 // The index only reaches 31 bits, and honest photos are usually further apart than that. So a
@@ -20,4 +22,19 @@ pub fn learn_from_accepted(edit state: State, id: Str) {
   var calibration = state.calibration(photo.visit)
   calibration.add_sample(nearest)
   state.calibrations.put(photo.visit.type_key(), calibration)
+}
+
+pub fn learn_from_verdict(edit state: State, id: Str, flag: Flag, finding: Finding) {
+  claim identical(state, State { ..old state, calibrations: state.calibrations })
+
+  if finding == :separate { learn_from_accepted(edit state, id) }
+
+  // The same file is flagged whatever the threshold is, so its verdict says nothing about that.
+  closest = flag.matches[0]
+  if closest.is_same_file { return }
+
+  visit = state.photo(id).visit
+  var calibration = state.calibration(visit)
+  calibration.add_verdict(JudgedPair { distance: closest.distance, finding })
+  state.calibrations.put(visit.type_key(), calibration)
 }

@@ -63,5 +63,5 @@ fn judge(edit state: State, tx: Tx, id: Str, new: NewVerdict) {
   }
 
   state.photos.put(id, photo.with_verdict(verdict))
-  if new.finding == :separate { learning.learn_from_accepted(edit state, id) }
+  learning.learn_from_verdict(edit state, id, flag, new.finding)
 }
