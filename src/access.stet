@@ -34,16 +34,17 @@ pub fn Viewer.audience(self) -> Text {
   }
 }
 
-pub fn Viewer.may_see_hotel(self, id: Str) -> Bool {
+pub fn Viewer.may_see_hotel(self, state: State, id: Str) -> Bool {
   match self {
-    :supervisor | :cleaner(_) => true
+    :supervisor => true
+    :cleaner(cleaner) => state.visits.count_by(it => it.workplace, (cleaner, id)) > 0
     :hotel(own) => own == id
   }
 }
 
 // A row that the viewer may not see gets 404, as if it didn't exist.
 pub fn hotel(state: State, viewer: Viewer, id: Str) -> Hotel {
-  if not viewer.may_see_hotel(id) { fail error.not_found() }
+  if not viewer.may_see_hotel(state, id) { fail error.not_found() }
   error.found(state.hotels.get(id))
 }
 

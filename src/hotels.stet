@@ -30,7 +30,7 @@ fn list_hotels(caller: SignedIn<Text>, request: Request, paging: Paging) -> List
   database.read(request, state => {
     viewer = access.viewer_for(state, caller)
     listing(state.hotels.all().page(paging.from, paging.limit, (id, hotel) => {
-      if viewer.may_see_hotel(id) { HotelView { id, name: hotel.name } } else { none }
+      if viewer.may_see_hotel(state, id) { HotelView { id, name: hotel.name } } else { none }
     }))
   })
 }

@@ -38,3 +38,12 @@ test "a room's new type applies to later visits only" with scenarios {
     expect scenes.try_schedule(site, "2027-03-02").text_at("room_type") == "suite"
   })
 }
+
+test "a cleaner sees a hotel once they've been sent there" with scenarios {
+  with_server(() => {
+    site = scenes.add_site("astor")
+    expect site.cleaner.get("/hotels").int_at("items.size") == 0
+    _ = scenes.add_visit(site, 1)
+    expect site.cleaner.get("/hotels").text_at("items.0.name") == "astor"
+  })
+}

@@ -38,7 +38,11 @@ pub fn Visit.slot(self) -> Slot { (@hotel, @room, @day, @round, @cleaner) }
 // A list is kept for each audience, which is a cleaner's id, a hotel's id, or this.
 pub const supervisors = "supervisors"
 
-pub data VisitIndexes { slot: store.Index<Slot>, audience: store.Index<(Text, Date)> }
+pub data VisitIndexes {
+  slot: store.Index<Slot>,
+  audience: store.Index<(Text, Date)>,
+  workplace: store.Index<(Text, Text)>,
+}
 
 pub VisitIndexes is store.Indexes<Text, Visit> {
   fn add_keys(edit self, _id: Text, visit: Visit) {
@@ -46,6 +50,7 @@ pub VisitIndexes is store.Indexes<Text, Visit> {
     @audience.add((supervisors, visit.day))
     @audience.add((visit.cleaner, visit.day))
     @audience.add((visit.hotel, visit.day))
+    @workplace.add((visit.cleaner, visit.hotel))
   }
 }
 
