@@ -18,6 +18,7 @@ pub fn add_routes(edit router: http.Router<Text>) {
     group.write("POST /login", log_in)
     group.write("POST /password", change_password)
     group.write("POST /accounts", add)
+    group.write("PUT /accounts/:id/password", reset_password)
   })
 }
 
@@ -88,6 +89,16 @@ fn list(_: Staff<Text>, paging: Paging) -> Listing<AccountView> {
   page = database.members().list(paging.from, paging.limit)
   state = database.state()
   Listing { items: page.items.map(member => view(state, member)), next: page.next }
+}
+
+data Reset is Json { password: Text }
+
+fn reset_password(caller: Staff<Text>, request: Request, id: Str, reset: Reset) -> Response {
+  password = members.hash_password(reset.password, database)
+  database.write(request, caller, (_, tx) => {
+    members.set_password(edit tx, id, password, members.as_staff(caller), database)
+    http.empty(204)
+  })
 }
 
 data Switch is Json { disabled: Bool }

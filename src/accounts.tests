@@ -48,3 +48,19 @@ test "a new password replaces the one that the supervisor knows" with scenarios 
     expect try_log_in("ann").status() == 401
   })
 }
+
+test "a supervisor resets a cleaner's forgotten password, but not an admin's" with scenarios {
+  with_server(() => {
+    _ = add_account(scenes.log_in("boss"), "sue", "supervisor")
+    sue = scenes.log_in("sue")
+    (ann, boss) =
+      (add_account(sue, "ann", "cleaner").text_at("id"), try_log_in("boss").text_at("id"))
+    reset = `{"password":"a fresh start"}`
+    expect sue.put("/accounts/{boss}/password", reset).status() == 403
+    expect sue.put("/accounts/{ann}/password", reset).status() == 204
+    expect scenarios.anonymous()
+        .post("/login", `{"name":"ann","password":"a fresh start"}`)
+        .status()
+      == 200
+  })
+}
