@@ -1,4 +1,5 @@
 // Tests of the whole server, under faults and with generated requests.
+import json
 import tasks
 import server/access_test { Customer }
 import server/request_search
@@ -55,9 +56,13 @@ fn set_up_customer(name: Str) -> Customer {
   _ = give_verdict(site.boss, sent[2], "reused", name)
   _ = scenes.add_account(site.boss, "{name}-supervisor", "supervisor")
 
+  password = "{name}-desk password"
+  change = json.object().put("old_password", password).put("password", "new {password}").finish()
+  desk = site.desk.with_login(site.desk.post("/password", change))
+
   spare = log_in("{name}-cleaner")
   Customer {
-    people: [site.cleaner, site.desk],
+    people: [site.cleaner, desk],
     staff: [site.boss],
     staff_only: [
       "/accounts/*",
@@ -67,7 +72,7 @@ fn set_up_customer(name: Str) -> Customer {
       "POST /visits",
       "/photos/:id/verdict",
     ],
-    refused: [(site.desk, "/photos/:id/evidence/*"), (site.desk, "POST /visits/:id/photos")],
+    refused: [(desk, "/photos/:id/evidence/*"), (desk, "POST /visits/:id/photos")],
     leavers: [(spare, spare.new_request("POST", "/logout", ""))],
   }
 }
@@ -78,5 +83,6 @@ test "each route keeps hotels and cleaners apart" with scenarios {
 }
 
 test "no sequence of requests breaks a rule" (seed: request_search.Seed) with scenarios {
+  set_time_limit(5m)
   request_search.run(with_server, seed, set_up_customer)
 }

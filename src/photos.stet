@@ -15,7 +15,9 @@ import ./screening { Upload }
 import ./state { database }
 
 pub fn add_routes(edit router: http.Router<Text>) {
-  router.with(http.Options { max_body: max_picture_bytes, stream_body: true }, group => {
+  // A search takes about 6 µs for each match. The usual CPU limit would refuse a picture for
+  // looking like 40,000 others.
+  router.with(http.Options { max_body: max_picture_bytes, stream_body: true, cpu: 5s }, group => {
     group.write_stream("POST /visits/:id/photos", upload)
   })
 
