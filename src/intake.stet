@@ -24,6 +24,16 @@ pub fn submit(edit state: State, edit tx: Tx, upload: Upload) -> Outcome {
     }
   }
 
+  claim if succeeds and result is :retry(id) { is_retry_of(old state, upload, learned, id) }
+
+  // Whatever has been learned, a near-exact copy never reaches a hotel without a review.
+  claim if succeeds
+      and result is :added(id)
+      and state.photos.row(id) is some(new)
+      and new.flag is none {
+    every earlier: Text { not is_match(old state, upload, 4, earlier) }
+  }
+
   // Similarity neither refuses an upload nor rejects its photo.
   claim if fails {
     (old state).photos.count_by(it => it.visit, upload.visit_id) >= 50

@@ -48,6 +48,12 @@ pub fn Photo.status(self) -> Status {
 }
 
 pub fn Photo.with_verdict(self, verdict: Verdict) -> Photo {
+  // The rules and the code both call this, so only this claim would notice a change to the
+  // evidence.
+  claim result.flag is some(judged)
+    and judged.verdict == verdict
+    and Photo { ..result, flag: Flag { ..judged, verdict: @flag?.verdict } } == self
+
   flag = @flag else panic("only a flagged photo gets a verdict")
   Photo { ..self, flag: Flag { ..flag, verdict } }
 }
