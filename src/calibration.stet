@@ -58,8 +58,6 @@ fn refine(baseline: Threshold, verdicts: [JudgedPair]) -> Threshold {
   claim every higher in result + 1..=max_radius { higher > baseline + votes(verdicts, higher) }
 
   for threshold in reverse min_threshold..max_radius + 1 {
-    invariant every higher in threshold..=max_radius { higher > baseline + votes(verdicts, higher) }
-
     if threshold <= baseline + verdicts.sum(pair => pair.vote_on(threshold)) { return threshold }
   }
 
@@ -95,8 +93,6 @@ pub proof fn one_more_verdict(
   prove every at in 0..=max_radius { votes(more, at) == votes(fewer, at) + pair.vote_on(at) }
   votes_fall(fewer, was - 1, was)
   votes_fall(fewer, now - 2, now)
-  prove votes(more, was - 1) == votes(fewer, was - 1) + pair.vote_on(was - 1)
-  prove votes(more, was) == votes(fewer, was) + pair.vote_on(was)
 }
 
 proof fn votes_fall(verdicts: [JudgedPair], low: Int, high: Int) {

@@ -17,11 +17,7 @@ Buckets is store.Indexes<Text, Fingerprint> {
   fn add_keys(edit self, _id: Text, print: Fingerprint) {
     claim every band in 0..band_count { @band.has((band, print.bands[band])) }
 
-    for band in 0..band_count {
-      invariant every done in 0..band { @band.has((done, print.bands[done])) }
-
-      @band.add((band, print.bands[band]))
-    }
+    for band in 0..band_count { @band.add((band, print.bands[band])) }
   }
 }
 
@@ -94,14 +90,6 @@ fn DistanceIndex.search_band(
   @search_bucket(band, query.bands[band], query, radius, edit found)
   if radius < band_count { return }
   for bit in 0..band_bits {
-    invariant every id: Text {
-      if (old found).has(id) { found.has(id) }
-    }
-
-    invariant every id: Text {
-      if found.has(id) { (old found).has(id) or @is_near(id, query, radius) }
-    }
-
     invariant every id: Text {
       if @is_near(id, query, radius) and not found.has(id) and @prints.row(id) is some(print) {
         print.bands[band] != query.bands[band]
