@@ -1,14 +1,14 @@
 # Notes
 
 ## Open questions
-- **Can the cleaners' app be trusted to make the grid?** The spec has the grid sent with the picture, and the service doesn't decode pictures, so it can't tell that the two agree. A file that was sent before is caught whatever its grid says. Someone who both alters the file and forges its grid isn't.
+- **Can the cleaners' app be trusted to make the grid?** The spec has the grid sent with the picture, and the service doesn't decode pictures, so it can't tell that the two agree. A file that was kept before is caught whatever its grid says. Someone who both alters the file and forges its grid isn't.
 - **Who says what a visit is?** Here a supervisor schedules it. If cleaners named their own visits, they could call any reuse a retry.
-- **Is a different file that looks the same a retry?** Here it is, since a phone may recompress before it resends. So a retake that's nearly identical isn't kept, and the reply's `sha256` is the first file's. After a rejection, only the very same file is a retry, and a look-alike is screened afresh.
+- **Is a different file that looks the same a retry?** Here it is, since a phone may recompress before it resends. So a retake that's nearly identical isn't kept, and the reply's `sha256` is the first file's. After a rejection, a new look-alike is screened afresh, but a file that was already answered with the rejected photo still gets that answer.
 - **Do the starting numbers suit real photographs?** The threshold's start, limits and margins were chosen with synthetic rooms.
 
 ## Rules that must always hold
 1. The index finds exactly the matches that comparing every fingerprint would find.
-2. Sending my picture again for the same visit never gets me flagged.
+2. Sending my picture again for the same visit never gets me flagged. Once a file has been answered for a visit, it's a retry whenever it's sent for that visit again.
 3. No picture is rejected for looking like another. Only a supervisor's verdict rejects one.
 4. If my picture is flagged, I can see why, and that evidence never changes.
 5. A picture that's unusually close to another visit's waits for a supervisor.

@@ -13,14 +13,37 @@ pub const max_photos_per_visit = 50
 // The id of the new photo, or of the one that was sent again.
 pub type Outcome = added(Text) | retry(Text)
 
+spec fn Outcome.photo_id(self) -> Text {
+  match self {
+    :added(id) | :retry(id) => id
+  }
+}
+
 // This searches and saves in one change, so two copies that arrive together can't miss each other.
 pub fn submit(edit state: State, edit tx: Tx, upload: Upload) -> Outcome {
   spec learned = (old state).calibration(upload.visit).threshold()
 
-  // A retry changes nothing, so it can't raise a flag.
+  // Whatever the answer is, it's remembered, and `State.rules` proves that it's never forgotten.
+  claim if succeeds {
+    state.has_answered(upload.visit_id, upload.file.sha256, result.photo_id())
+  }
+
+  // So a file that's been answered is a retry from then on, whatever has been learned or judged.
+  claim every id: Text {
+    if (old state).has_answered(upload.visit_id, upload.file.sha256, id) {
+      succeeds
+        and result is :retry(first)
+        and (old state).has_answered(upload.visit_id, upload.file.sha256, first)
+        and identical(state, old state)
+    }
+  }
+
+  // A retry changes no photo, so it can't raise a flag.
   claim every id: Text {
     if is_retry_of(old state, upload, learned, id) {
-      succeeds and result is :retry(_) and identical(state, old state)
+      succeeds
+        and result is :retry(_)
+        and identical(state, State { ..old state, look_alikes: state.look_alikes })
     }
   }
 
@@ -50,8 +73,14 @@ pub fn submit(edit state: State, edit tx: Tx, upload: Upload) -> Outcome {
       }
   }
 
+  if screening.earlier_answer(state, upload) is some(id) { return :retry(id) }
+
   threshold = state.calibration(upload.visit).threshold()
-  if screening.retried_photo(state, upload, threshold) is some(id) { return :retry(id) }
+  if screening.look_alike(state, upload, threshold) is some(id) {
+    state.look_alikes.insert((upload.visit_id, upload.file.sha256), id)
+    return :retry(id)
+  }
+
   if state.photos.count_by(it => it.visit, upload.visit_id) >= max_photos_per_visit {
     fail error.conflict("this visit has too many pictures", code: "too_many_photos")
   }

@@ -24,11 +24,15 @@ const max_listed_matches = 10
 
 // Whether the upload is the photo `id`, sent again for the same visit.
 pub spec fn is_retry_of(state: State, upload: Upload, threshold: Int, id: Text) -> Bool {
+  state.has_answered(upload.visit_id, upload.file.sha256, id)
+    or is_look_alike_of(state, upload, threshold, id)
+}
+
+spec fn is_look_alike_of(state: State, upload: Upload, threshold: Int, id: Text) -> Bool {
   state.photos.row(id) is some(earlier)
     and earlier.visit_id == upload.visit_id
-    and (earlier.file.sha256 == upload.file.sha256
-      or (earlier.status() != :rejected
-        and state.index.is_near(id, upload.print, max(threshold, 8))))
+    and earlier.status() != :rejected
+    and state.index.is_near(id, upload.print, max(threshold, 8))
 }
 
 // Whether the photo `id` is another visit's, and is the same file or unusually close.
@@ -39,27 +43,44 @@ pub spec fn is_match(state: State, upload: Upload, threshold: Int, id: Text) -> 
       or state.index.is_near(id, upload.print, threshold))
 }
 
-// Returns the photo of the upload's own visit that it repeats. A new file is never a retry of a
-// rejected photo, since it would then be rejected just for looking like it.
-pub fn retried_photo(state: State, upload: Upload, threshold: Radius) -> Text? {
+// Returns the photo that was the answer when this file was sent for this visit before. That mustn't
+// depend on a threshold or a status, since those change.
+pub fn earlier_answer(state: State, upload: Upload) -> Text? {
   claim match result {
-    some(id) => is_retry_of(state, upload, threshold, id)
-    none => every id: Text { not is_retry_of(state, upload, threshold, id) }
+    some(id) => state.has_answered(upload.visit_id, upload.file.sha256, id)
+    none => every id: Text {
+      not state.has_answered(upload.visit_id, upload.file.sha256, id)
+    }
+  }
+
+  remembered = state.look_alikes.get((upload.visit_id, upload.file.sha256))
+  own_photos = state.photos.all_with_key(it => it.visit, upload.visit_id).keys()
+  own_photos.first_where(
+    id => remembered == id or state.photo(id).file.sha256 == upload.file.sha256
+  )
+}
+
+// Returns the photo of the upload's own visit that it looks most like, if any is close enough. A
+// rejected photo doesn't count, since a new file would then be rejected just for looking like it.
+pub fn look_alike(state: State, upload: Upload, threshold: Radius) -> Text? {
+  claim match result {
+    some(id) => is_look_alike_of(state, upload, threshold, id)
+    none => every id: Text { not is_look_alike_of(state, upload, threshold, id) }
   }
 
   own_photos = state.photos.all_with_key(it => it.visit, upload.visit_id).keys()
   var repeated = List<Match>()
   for at, id in own_photos {
-    invariant every found in repeated { is_retry_of(state, upload, threshold, found.photo_id) }
+    invariant every found in repeated { is_look_alike_of(state, upload, threshold, found.photo_id) }
     invariant if repeated.is_empty() {
-      every done in 0..at { not is_retry_of(state, upload, threshold, own_photos[done]) }
+      every done in 0..at {
+        not is_look_alike_of(state, upload, threshold, own_photos[done])
+      }
     }
 
     found = compare(state, upload, id)
     looks_the_same = found.distance <= max(threshold, recompression_distance)
-    if found.is_same_file or (looks_the_same and state.photo(id).status() != :rejected) {
-      repeated.push(found)
-    }
+    if looks_the_same and state.photo(id).status() != :rejected { repeated.push(found) }
   }
 
   repeated.min_by(closeness)?.photo_id

@@ -1,7 +1,7 @@
 import tasks
 import server/scenarios
 import ./samples { flipped, print_of }
-import ./scenes { add_site, add_visit, send, with_server }
+import ./scenes { add_site, add_visit, give_verdict, send, with_server }
 
 test "another visit's picture is flagged up to the threshold, and accepted past it" with scenarios {
   (bits, status) = each((0, "under_review"), (16, "under_review"), (17, "accepted"))
@@ -39,6 +39,49 @@ test "a retry isn't flagged, even recompressed and after someone has copied the 
 
     bathroom = send(astor, visit, "bathroom", flipped(print_of(1), 17))
     expect bathroom.status() == 201 and bathroom.text_at("status") == "accepted"
+  })
+}
+
+test "a file that was answered as a retry is still one after the threshold falls" with scenarios {
+  with_server(() => {
+    site = add_site("astor")
+    (visit, second_print) = (add_visit(site, 1), flipped(print_of(1), 16))
+    first = send(site, visit, "first", print_of(1))
+    expect send(site, visit, "second", second_print).body == first.body
+
+    neighbor = send(site, add_visit(site, 2), "neighbor", flipped(second_print, 4, first: 16))
+    expect neighbor.text_at("status") == "accepted"
+    _ = send(site, add_visit(site, 3), "elsewhere", print_of(2))
+    cleared = send(site, add_visit(site, 4), "cleared", flipped(print_of(2), 16))
+    _ = give_verdict(site.boss, cleared, "separate")
+    expect site.boss.get("/hotels/{site.hotel}/thresholds").int_at("items.0.threshold") == 15
+
+    scenarios.power_loss()
+    scenarios.start([])
+    again = send(site, visit, "second", second_print)
+    expect again.status() == 200 and again.body == first.body
+
+    // Only that file has been answered, and only for that visit.
+    expect send(site, visit, "third", second_print).text_at("status") == "under_review"
+    expect send(site, add_visit(site, 5), "second", second_print).status() == 201
+  })
+}
+
+test "a file keeps its answer after a rejection, a closer picture or a change of grid"
+    with scenarios {
+  with_server(() => {
+    site = add_site("astor")
+    _ = send(site, add_visit(site, 1), "a", print_of(1))
+    (visit, smaller_print) = (add_visit(site, 2), flipped(print_of(1), 3))
+    flagged = send(site, visit, "b", print_of(1))
+    expect send(site, visit, "smaller", smaller_print).body == flagged.body
+
+    rejected = give_verdict(site.boss, flagged, "reused")
+    expect send(site, visit, "retaken", smaller_print).status() == 201
+    for print in [smaller_print, print_of(2)] {
+      again = send(site, visit, "smaller", print)
+      expect again.status() == 200 and again.body == rejected.body
+    }
   })
 }
 

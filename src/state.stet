@@ -83,6 +83,10 @@ pub data State {
   grids: store.Table<Text, Grid> = store.Table(),                        // by photo id
   index: DistanceIndex = DistanceIndex(),                                // by photo id
   calibrations: store.Table<(Text, Text), Calibration> = store.Table(),  // by `Visit.type_key`
+
+  // For each file that wasn't kept because it looked like one of its visit's photos, that photo's
+  // id. The key is the visit's id and the file's hash.
+  look_alikes: store.Table<(Text, Text), Text> = store.Table(),
 }
 
 pub State is store.Tables
@@ -104,12 +108,20 @@ pub fn State.print(self, id: Str) -> Fingerprint {
 
 pub fn State.grid(self, id: Str) -> Grid { @grids.get(id) else panic("every photo has a grid") }
 
+// Whether the photo `id` has been the answer when this file was sent for this visit.
+pub spec fn State.has_answered(self, visit_id: Text, sha256: Text, id: Text) -> Bool {
+  @photos.row(id) is some(photo)
+    and photo.visit_id == visit_id
+    and (photo.file.sha256 == sha256 or @look_alikes.row((visit_id, sha256)) == id)
+}
+
 pub State is saved_state.Stored {
   keeps_files = true
   keeps_members = true
 
   fn rules(before: State, after: State, edit tx: Tx) {
-    State { accounts, hotels, rooms, visits, photos, grids, index, calibrations: _ } = after
+    State { accounts, hotels, rooms, visits, photos, grids, index, calibrations: _, look_alikes } =
+      after
 
     is_supervisor = tx.role >= supervisor_role
     set_up_by_supervisor = accounts.all_changes(before.accounts, (_, _, _) => is_supervisor)
@@ -135,6 +147,12 @@ pub State is saved_state.Stored {
       and index.prints.all_old_rows(before.index.prints, _ => false)
     tx.guard_rule("a photo is kept for good, with its grid and its fingerprint", is_kept)
 
+    answers_stand = look_alikes.all_changes(before.look_alikes, ((visit_id, _), was, now) => {
+      was is none and now is some(id) and photos.get(id)?.visit_id == visit_id
+    })
+
+    tx.guard_rule("a look-alike stands for a photo of its own visit, for good", answers_stand)
+
     only_by_verdict = photos.all_changes(before.photos, (_, was, now) => match (was, now) {
       (none, some(new)) => new.flag?.verdict is none
       (some(waiting), some(judged)) => is_supervisor
@@ -150,5 +168,18 @@ pub State is saved_state.Stored {
       only_by_verdict,
     )
     proved require kept_only_by_verdict
+
+    // No change makes the service forget a file that it has answered.
+    if not tx.skips_proof {
+      proved require every visit_id: Text {
+        every sha256: Text {
+          every id: Text {
+            if before.has_answered(visit_id, sha256, id) {
+              after.has_answered(visit_id, sha256, id)
+            }
+          }
+        }
+      }
+    }
   }
 }

@@ -37,6 +37,7 @@ fn is_allowed(user_id: Str, make_edit: fn(edit State)) -> Bool {
   before.visits.insert("visit", anns_visit())
   before.add("waiting", flagged())
   before.add("judged", flagged().with_verdict(rejection("sam")))
+  before.look_alikes.insert(("visit", "smaller"), "waiting")
 
   var after = copy before
   var tx = saved_state.fake_tx(user_id, Moment.epoch(), role: Int(user_id == "sue"))
@@ -76,6 +77,14 @@ test "a photo is kept for good, with its grid and its fingerprint" {
   expect not may_put("ann", "new", flagged())
   expect not is_allowed("sue", state => state.photos.remove("waiting"))
   expect not is_allowed("sue", state => state.grids.remove("waiting"))
+}
+
+test "a look-alike stands for a photo of its own visit, for good" {
+  expect is_allowed("ann", state => state.look_alikes.put(("visit", "smallest"), "waiting"))
+  expect not is_allowed("ann", state => state.look_alikes.put(("other", "smallest"), "waiting"))
+  expect not is_allowed("ann", state => state.look_alikes.put(("visit", "smallest"), "missing"))
+  expect not is_allowed("ann", state => state.look_alikes.put(("visit", "smaller"), "judged"))
+  expect not is_allowed("sue", state => state.look_alikes.remove(("visit", "smaller")))
 }
 
 test "all that ever changes in a photo is one verdict, by a supervisor" {
