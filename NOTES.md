@@ -22,6 +22,7 @@
 - A visit never changes. To send another cleaner, schedule another visit. Scheduling the same room, day, round and cleaner again returns the first.
 - A room's new type applies to visits that are scheduled afterward.
 - A visit takes up to 50 pictures, at any time. Each shows when it was uploaded.
+- A visit remembers up to 1,000 files that were retries by their looks alone. A further one gets 409, and isn't remembered.
 - Pictures that are waiting or rejected are searched too.
 - A flag lists its ten closest matches, with identical files first, and counts the rest.
 - A flag shows its cleaner the listed pictures, even from another cleaner or hotel, but not who sent them. A hotel is never told of a flag.

@@ -10,6 +10,9 @@ import ./state { State }
 pub const max_picture_bytes = 20 << 20
 pub const max_photos_per_visit = 50
 
+// Each look-alike's hash is kept for good, so without this one cleaner could fill the store.
+const max_look_alikes_per_visit = 1_000
+
 // The id of the new photo, or of the one that was sent again.
 pub type Outcome = added(Text) | retry(Text)
 
@@ -22,6 +25,8 @@ spec fn Outcome.photo_id(self) -> Text {
 // This searches and saves in one change, so two copies that arrive together can't miss each other.
 pub fn submit(edit state: State, edit tx: Tx, upload: Upload) -> Outcome {
   spec learned = (old state).calibration(upload.visit).threshold()
+  spec photo_count = (old state).photos.count_by(it => it.visit, upload.visit_id)
+  spec look_alike_count = (old state).look_alikes.count_under(upload.visit_id)
 
   // Whatever the answer is, it's remembered, and `State.rules` proves that it's never forgotten.
   claim if succeeds {
@@ -41,9 +46,8 @@ pub fn submit(edit state: State, edit tx: Tx, upload: Upload) -> Outcome {
   // A retry changes no photo, so it can't raise a flag.
   claim every id: Text {
     if is_retry_of(old state, upload, learned, id) {
-      succeeds
-        and result is :retry(_)
-        and identical(state, State { ..old state, look_alikes: state.look_alikes })
+      identical(state, State { ..old state, look_alikes: state.look_alikes })
+        and if succeeds { result is :retry(_) } else { look_alike_count >= 1_000 }
     }
   }
 
@@ -57,9 +61,12 @@ pub fn submit(edit state: State, edit tx: Tx, upload: Upload) -> Outcome {
     every earlier: Text { not is_match(old state, upload, 4, earlier) }
   }
 
-  // Similarity neither refuses an upload nor rejects its photo.
+  // Only a visit's limits refuse an upload, and looking like another visit's picture never does.
   claim if fails {
-    (old state).photos.count_by(it => it.visit, upload.visit_id) >= 50
+    identical(state, old state)
+      and (photo_count >= 50
+        or (look_alike_count >= 1_000
+          and any id: Text { is_retry_of(old state, upload, learned, id) }))
   }
 
   claim if succeeds and result is :added(id) {
@@ -77,6 +84,10 @@ pub fn submit(edit state: State, edit tx: Tx, upload: Upload) -> Outcome {
 
   threshold = state.calibration(upload.visit).threshold()
   if screening.look_alike(state, upload, threshold) is some(id) {
+    if state.look_alikes.count_under(upload.visit_id) >= max_look_alikes_per_visit {
+      fail error.conflict("this visit has too many retries", code: "too_many_retries")
+    }
+
     state.look_alikes.insert((upload.visit_id, upload.file.sha256), id)
     return :retry(id)
   }

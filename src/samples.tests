@@ -1,7 +1,11 @@
-// Fingerprints at chosen distances from each other, and grids that have them.
+// Fingerprints at chosen distances from each other, and grids and uploads that have them.
 import math { pi }
 import random
+import time { Date }
+import server/attachments
 import ./fingerprint { Fingerprint, Grid }
+import ./screening { Upload }
+import ./state { Visit }
 
 // Different seeds give unrelated fingerprints.
 pub fn print_of(seed: Int) -> Fingerprint {
@@ -38,4 +42,21 @@ pub fn grid_with(print: Fingerprint) -> Grid {
   }
 
   grays.map(gray => u8(gray.round().to_int() else panic("it's finite")))
+}
+
+pub fn double_room_visit() -> Visit {
+  day = Date.from_day_number(0)
+  Visit { hotel: "astor", room: "101", room_type: "double", day, round: 1, cleaner: "ann" }
+}
+
+// This is for a test that works on a State, with no server.
+pub fn upload_of(visit_id: Str, content: Str, print: Fingerprint) -> Upload {
+  Upload {
+    visit_id,
+    visit: double_room_visit(),
+    file: attachments.fake_file(content),
+    media_type: "image/jpeg",
+    grid: grid_with(print),
+    print,
+  }
 }

@@ -2,18 +2,13 @@
 // would notice if a rule were weakened or removed.
 import server/attachments
 import ./photo { Flag, Match, Verdict }
-import ./samples { grid_with, print_of }
-
-fn anns_visit() -> Visit {
-  day = Date.from_day_number(0)
-  Visit { hotel: "astor", room: "101", room_type: "double", day, round: 1, cleaner: "ann" }
-}
+import ./samples { double_room_visit, grid_with, print_of }
 
 fn flagged(distance: u8 = 3) -> Photo {
   matches = [Match { photo_id: "earlier", distance, is_same_file: false }]
   Photo {
     visit_id: "visit",
-    visit: anns_visit(),
+    visit: double_room_visit(),
     uploaded_at: Moment.epoch(),
     file: attachments.fake_file(),
     media_type: "image/jpeg",
@@ -34,7 +29,7 @@ fn State.add(edit self, id: Str, take photo: Photo) {
 // Returns whether the rules let `user_id` make this edit. Only Sue is a supervisor.
 fn is_allowed(user_id: Str, make_edit: fn(edit State)) -> Bool {
   var before = State {}
-  before.visits.insert("visit", anns_visit())
+  before.visits.insert("visit", double_room_visit())
   before.add("waiting", flagged())
   before.add("judged", flagged().with_verdict(rejection("sam")))
   before.look_alikes.insert(("visit", "smaller"), "waiting")
@@ -56,13 +51,15 @@ test "only a supervisor sets up the work" {
   expect is_allowed(user, state => state.hotels.put("astor", Hotel { name: "Astor" })) == may
   expect is_allowed(user, state => state.rooms.put(("astor", "1"), Room { room_type: "suite" }))
     == may
-  expect is_allowed(user, state => state.visits.put("next", Visit { ..anns_visit(), round: 2 }))
-    == may
+  expect is_allowed(user, state => state.visits.put("next", Visit {
+    ..double_room_visit(),
+    round: 2,
+  })) == may
 }
 
 test "a visit never changes" {
   expect not is_allowed("sue", state => state.visits.put("visit", Visit {
-    ..anns_visit(),
+    ..double_room_visit(),
     round: 2,
   }))
 }
