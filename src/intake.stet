@@ -3,7 +3,7 @@ import error
 import server/saved_state { Tx }
 import ./learning
 import ./photo { Photo }
-import ./screening { is_match, is_retry_of, Upload }
+import ./screening { is_match, is_retry_of, is_true_flag, Upload }
 import ./state { State }
 
 // Together these stay within the store's quota of 1 GiB for each owner of files, which is a visit.
@@ -73,8 +73,8 @@ pub fn submit(edit state: State, edit tx: Tx, upload: Upload) -> Outcome {
     state.photos.row(id) is some(new)
       and state.index.prints.row(id) == upload.print
       and match new.flag {
-        some(flag) => new.status() == :under_review
-          and every found in flag.matches { is_match(old state, upload, learned, found.photo_id) }
+        some(flag) =>
+          new.status() == :under_review and is_true_flag(old state, upload, learned, flag)
         none => new.status() == :accepted
           and every earlier: Text { not is_match(old state, upload, learned, earlier) }
       }

@@ -43,6 +43,55 @@ pub spec fn is_match(state: State, upload: Upload, threshold: Int, id: Text) -> 
       or state.index.is_near(id, upload.print, threshold))
 }
 
+// Whether the flag tells the truth about the upload, and leaves out nothing that it should show.
+pub spec fn is_true_flag(state: State, upload: Upload, threshold: Int, flag: Flag) -> Bool {
+  flag.threshold == threshold
+    and flag.match_count == matching_ids(state, upload, threshold).size
+    and flag.matches.size == min(flag.match_count, 10)
+    and flag.matches.all_distinct(found => found.photo_id)
+    and every found in flag.matches { is_true_match(state, upload, threshold, found) }
+    and are_the_closest(state, upload, threshold, flag.matches)
+}
+
+spec fn matching_ids(state: State, upload: Upload, threshold: Int) -> [Text] {
+  state.photos.contents().keys().filter(id => is_match(state, upload, threshold, id))
+}
+
+spec fn is_true_match(state: State, upload: Upload, threshold: Int, found: Match) -> Bool {
+  is_match(state, upload, threshold, found.photo_id)
+    and found.is_same_file == is_same_file(state, upload, found.photo_id)
+    and found.distance == distance_to(state, upload, found.photo_id)
+}
+
+// Whether these are in order, and every match that's left out is at least as far as all of them.
+spec fn are_the_closest(state: State, upload: Upload, threshold: Int, listed: [Match]) -> Bool {
+  every later in 1..listed.size {
+    not is_closer(state, upload, listed[later].photo_id, listed[later - 1].photo_id)
+  }
+    and every id: Text {
+      if is_match(state, upload, threshold, id)
+          and not any found in listed { found.photo_id == id } {
+        every found in listed { not is_closer(state, upload, id, found.photo_id) }
+      }
+    }
+}
+
+spec fn is_closer(state: State, upload: Upload, id: Text, other: Text) -> Bool {
+  if is_same_file(state, upload, id) != is_same_file(state, upload, other) {
+    return is_same_file(state, upload, id)
+  }
+
+  distance_to(state, upload, id) < distance_to(state, upload, other)
+}
+
+spec fn is_same_file(state: State, upload: Upload, id: Text) -> Bool {
+  state.photos.row(id) is some(earlier) and earlier.file.sha256 == upload.file.sha256
+}
+
+spec fn distance_to(state: State, upload: Upload, id: Text) -> Int {
+  if state.index.prints.row(id) is some(print) { distance(print, upload.print) } else { -1 }
+}
+
 // Returns the photo that was the answer when this file was sent for this visit before. That mustn't
 // depend on a threshold or a status, since those change.
 pub fn earlier_answer(state: State, upload: Upload) -> Text? {
@@ -88,13 +137,23 @@ pub fn look_alike(state: State, upload: Upload, threshold: Radius) -> Text? {
 
 pub fn flag_for(state: State, upload: Upload, threshold: Radius) -> Flag? {
   claim match result {
-    some(flag) => flag.threshold == threshold
-      and every found in flag.matches { is_match(state, upload, threshold, found.photo_id) }
+    some(flag) => is_true_flag(state, upload, threshold, flag)
     none => every id: Text { not is_match(state, upload, threshold, id) }
   }
 
   matches = all_matches(state, upload, threshold).sorted_by(closeness)
   if matches.is_empty() { return none }
+  spec listed = matches[..min(matches.size, 10)]
+  prove matches.all_distinct(found => found.photo_id)
+  prove listed.all_distinct(found => found.photo_id)
+  prove every found in matches { is_true_match(state, upload, threshold, found) }
+  prove every i in 0..matches.size {
+    every j in i..matches.size {
+      not is_closer(state, upload, matches[j].photo_id, matches[i].photo_id)
+    }
+  }
+
+  prove are_the_closest(state, upload, threshold, listed)
   Flag {
     threshold,
     typical_distance: state.calibration(upload.visit).typical_distance(),
@@ -104,7 +163,9 @@ pub fn flag_for(state: State, upload: Upload, threshold: Radius) -> Flag? {
 }
 
 fn all_matches(state: State, upload: Upload, threshold: Radius) -> List<Match> {
-  claim every found in result { is_match(state, upload, threshold, found.photo_id) }
+  claim every found in result { is_true_match(state, upload, threshold, found) }
+  claim result.all_distinct(found => found.photo_id)
+  claim result.size == matching_ids(state, upload, threshold).size
   claim every id: Text {
     if is_match(state, upload, threshold, id) {
       any found in result { found.photo_id == id }
@@ -117,7 +178,9 @@ fn all_matches(state: State, upload: Upload, threshold: Radius) -> List<Match> {
 
   var matches = List<Match>()
   for id in candidates {
-    invariant every found in matches { is_match(state, upload, threshold, found.photo_id) }
+    invariant every found in matches { is_true_match(state, upload, threshold, found) }
+    invariant every found in matches { not _rest.has(found.photo_id) }
+    invariant matches.all_distinct(found => found.photo_id)
     invariant every other: Text {
       if is_match(state, upload, threshold, other) and not _rest.has(other) {
         any found in matches { found.photo_id == other }
@@ -127,6 +190,9 @@ fn all_matches(state: State, upload: Upload, threshold: Radius) -> List<Match> {
     if state.photo(id).visit_id != upload.visit_id { matches.push(compare(state, upload, id)) }
   }
 
+  spec ids = matching_ids(state, upload, threshold)
+  proof pigeonhole(matches, found => found.photo_id, ids)
+  proof pigeonhole(ids, id => id, matches.map(found => found.photo_id))
   matches
 }
 
