@@ -1,6 +1,7 @@
 // What becomes of an upload.
 import error
 import server/saved_state { Tx }
+import ./fingerprint { Fingerprint }
 import ./learning
 import ./photo { Photo }
 import ./screening { is_match, is_retry_of, is_true_flag, Upload }
@@ -24,6 +25,9 @@ spec fn Outcome.photo_id(self) -> Text {
 
 // This searches and saves in one change, so two copies that arrive together can't miss each other.
 pub fn submit(edit state: State, edit tx: Tx, upload: Upload) -> Outcome {
+  // The route works the fingerprint out before the change, since other writers wait for that.
+  proved require upload.print == Fingerprint(upload.grid)
+
   spec learned = (old state).calibration(upload.visit).threshold()
   spec photo_count = (old state).photos.count_by(it => it.visit, upload.visit_id)
   spec look_alike_count = (old state).look_alikes.count_under(upload.visit_id)
@@ -69,15 +73,26 @@ pub fn submit(edit state: State, edit tx: Tx, upload: Upload) -> Outcome {
           and any id: Text { is_retry_of(old state, upload, learned, id) }))
   }
 
+  // A new photo is the upload's own, and it replaces none.
   claim if succeeds and result is :added(id) {
-    state.photos.row(id) is some(new)
+    (old state).photos.row(id) is none
+      and state.photos.differs_only_at((old state).photos, id)
+      and state.photos.row(id) is some(new)
+      and identical(new.file, upload.file)
+      and new.media_type == upload.media_type
+      and new.visit_id == upload.visit_id
+      and new.visit == upload.visit
+      and new.uploaded_at == (old tx).now
+      and state.grids.row(id) == upload.grid
       and state.index.prints.row(id) == upload.print
-      and match new.flag {
-        some(flag) =>
-          new.status() == :under_review and is_true_flag(old state, upload, learned, flag)
-        none => new.status() == :accepted
-          and every earlier: Text { not is_match(old state, upload, learned, earlier) }
-      }
+  }
+
+  claim if succeeds and result is :added(id) {
+    state.photos.row(id) is some(new) and match new.flag {
+      some(flag) => new.status() == :under_review and is_true_flag(old state, upload, learned, flag)
+      none => new.status() == :accepted
+        and every earlier: Text { not is_match(old state, upload, learned, earlier) }
+    }
   }
 
   if screening.earlier_answer(state, upload) is some(id) { return :retry(id) }
