@@ -4,7 +4,7 @@ import server/saved_state { Tx }
 import ./fingerprint { Fingerprint }
 import ./learning
 import ./photo { Photo }
-import ./screening { is_match, is_retry_of, is_true_flag, Upload }
+import ./screening { is_match, is_retry_of, is_true_flag, Upload, was_screened }
 import ./state { State }
 
 // Together these stay within the store's quota of 1 GiB for each owner of files, which is a visit.
@@ -94,6 +94,8 @@ pub fn submit(edit state: State, edit tx: Tx, upload: Upload) -> Outcome {
         and every earlier: Text { not is_match(old state, upload, learned, earlier) }
     }
   }
+
+  claim if succeeds and result is :added(id) { was_screened(old state, state, id) }
 
   if screening.earlier_answer(state, upload) is some(id) { return :retry(id) }
 

@@ -3,7 +3,7 @@
 import server/attachments
 import ./distance_index { Radius }
 import ./fingerprint { distance, Fingerprint, Grid }
-import ./photo { Flag, Match }
+import ./photo { Flag, Match, Photo }
 import ./state { State, Visit }
 
 pub data Upload {
@@ -41,6 +41,21 @@ pub spec fn is_match(state: State, upload: Upload, threshold: Int, id: Text) -> 
     and earlier.visit_id != upload.visit_id
     and (earlier.file.sha256 == upload.file.sha256
       or state.index.is_near(id, upload.print, threshold))
+}
+
+// Whether the photo `id`, which is new in `after`, is no retry, and has a true flag just if it
+// matches an earlier photo.
+pub spec fn was_screened(before: State, after: State, id: Text) -> Bool {
+  Photo { visit_id, visit, file, media_type, flag, .. } = after.photos.row(id) else return false
+  grid = after.grids.row(id) else return false
+  print = after.index.prints.row(id) else return false
+  upload = Upload { visit_id, visit, file, media_type, grid, print }
+  threshold = before.calibration(visit).threshold()
+
+  every earlier: Text { not is_retry_of(before, upload, threshold, earlier) } and match flag {
+    some(raised) => is_true_flag(before, upload, threshold, raised)
+    none => every earlier: Text { not is_match(before, upload, threshold, earlier) }
+  }
 }
 
 // Whether the flag tells the truth about the upload, and leaves out nothing that it should show.

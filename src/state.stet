@@ -6,6 +6,7 @@ import ./calibration { Calibration }
 import ./distance_index { DistanceIndex }
 import ./fingerprint { Fingerprint, Grid }
 import ./photo { Photo }
+import ./screening { was_screened }
 
 // Cleaners and hotels have role 0. An admin is a supervisor who also manages other supervisors.
 pub const supervisor_role = 1
@@ -115,6 +116,16 @@ pub spec fn State.has_answered(self, visit_id: Text, sha256: Text, id: Text) -> 
     and (photo.file.sha256 == sha256 or @look_alikes.row((visit_id, sha256)) == id)
 }
 
+spec fn State.remembers_answers_of(self, before: State) -> Bool {
+  every visit_id: Text {
+    every sha256: Text {
+      every id: Text {
+        if before.has_answered(visit_id, sha256, id) { @has_answered(visit_id, sha256, id) }
+      }
+    }
+  }
+}
+
 pub State is saved_state.Stored {
   keeps_files = true
   keeps_members = true
@@ -128,30 +139,42 @@ pub State is saved_state.Stored {
       and hotels.all_changes(before.hotels, (_, _, _) => is_supervisor)
       and rooms.all_changes(before.rooms, (_, _, _) => is_supervisor)
       and visits.all_changes(before.visits, (_, _, _) => is_supervisor)
-    tx.guard_rule("only a supervisor sets up the work", set_up_by_supervisor)
+    kept_set_up_by_supervisor =
+      tx.keeps_rule("only a supervisor sets up the work", set_up_by_supervisor)
+    proved require kept_set_up_by_supervisor
 
-    tx.guard_rule("a visit never changes", visits.all_old_rows(before.visits, _ => false))
+    visits_are_fixed = visits.all_old_rows(before.visits, _ => false)
+    kept_visits_are_fixed = tx.keeps_rule("a visit never changes", visits_are_fixed)
+    proved require kept_visits_are_fixed
 
     sent_by_cleaner = photos.all_changes(before.photos, (_, was, now) => match (was, now) {
       (none, some(new)) => visits.get(new.visit_id) == new.visit and new.visit.cleaner == tx.user_id
       else => true
     })
 
-    tx.guard_rule("only a visit's cleaner sends its pictures", sent_by_cleaner)
+    kept_sent_by_cleaner =
+      tx.keeps_rule("only a visit's cleaner sends its pictures", sent_by_cleaner)
+    proved require kept_sent_by_cleaner
 
-    is_kept = photos.all_changes(
-      before.photos,
-      (id, _, now) => now is not none and grids.has(id) and index.prints.has(id),
-    )
+    nothing_is_lost = photos.all_changes(before.photos, (_, _, now) => now is not none)
       and grids.all_old_rows(before.grids, _ => false)
       and index.prints.all_old_rows(before.index.prints, _ => false)
-    tx.guard_rule("a photo is kept for good, with its grid and its fingerprint", is_kept)
+    kept_nothing_is_lost =
+      tx.keeps_rule("photos, grids and fingerprints are kept for good", nothing_is_lost)
+    proved require kept_nothing_is_lost
+
+    // A proof can't assume this of the photo that a verdict edits, so it's checked as it runs.
+    is_whole =
+      photos.all_changes(before.photos, (id, _, _) => grids.has(id) and index.prints.has(id))
+    tx.guard_rule("a photo has a grid and a fingerprint", is_whole)
 
     answers_stand = look_alikes.all_changes(before.look_alikes, ((visit_id, _), was, now) => {
       was is none and now is some(id) and photos.get(id)?.visit_id == visit_id
     })
 
-    tx.guard_rule("a look-alike stands for a photo of its own visit, for good", answers_stand)
+    kept_answers_stand =
+      tx.keeps_rule("a look-alike stands for a photo of its own visit, for good", answers_stand)
+    proved require kept_answers_stand
 
     only_by_verdict = photos.all_changes(before.photos, (_, was, now) => match (was, now) {
       (none, some(new)) => new.flag?.verdict is none
@@ -169,15 +192,12 @@ pub State is saved_state.Stored {
     )
     proved require kept_only_by_verdict
 
-    // No change makes the service forget a file that it has answered.
+    // These never run, since they're about every row.
     if not tx.skips_proof {
-      proved require every visit_id: Text {
-        every sha256: Text {
-          every id: Text {
-            if before.has_answered(visit_id, sha256, id) {
-              after.has_answered(visit_id, sha256, id)
-            }
-          }
+      proved require after.remembers_answers_of(before)
+      proved require every id: Text {
+        if before.photos.row(id) is none and photos.row(id) is not none {
+          was_screened(before, after, id)
         }
       }
     }

@@ -70,8 +70,21 @@ test "only a visit's cleaner sends its pictures" {
   expect not is_allowed("ann", state => state.add("new", Photo { ..flagged(), visit_id: "other" }))
 }
 
-test "a photo is kept for good, with its grid and its fingerprint" {
+test "a photo has a grid and a fingerprint" {
   expect not may_put("ann", "new", flagged())
+  has_grid = each(true, false)
+  expect not is_allowed("ann", state => {
+    state.photos.insert("new", flagged())
+    if has_grid {
+      state.grids.insert("new", grid_with(print_of(1)))
+    } else {
+      state.index.insert("new", print_of(1))
+    }
+  })
+}
+
+test "photos, grids and fingerprints are kept for good" {
+  expect not is_allowed("sue", state => state.grids.put("waiting", grid_with(print_of(2))))
   expect not is_allowed("sue", state => state.photos.remove("waiting"))
   expect not is_allowed("sue", state => state.grids.remove("waiting"))
 }
