@@ -106,6 +106,13 @@ pub fn flag(state: State, viewer: Viewer, id: Str) -> Flag {
 
 // A flag opens the earlier pictures that it lists to its cleaner, whoever sent them.
 pub fn matched_photo(state: State, viewer: Viewer, flagged_id: Str, earlier_id: Str) -> Photo {
+  claim succeeds
+    == (state.photos.row(flagged_id) is some(flagged)
+      and (viewer == :supervisor or viewer == :cleaner(flagged.visit.cleaner))
+      and flagged.flag is some(raised)
+      and any found in raised.matches { found.photo_id == earlier_id })
+  claim if succeeds { state.photos.row(earlier_id) == result }
+
   is_listed = flag(state, viewer, flagged_id).matches.any(found => found.photo_id == earlier_id)
   if not is_listed { fail error.not_found() }
   state.photo(earlier_id)

@@ -70,6 +70,17 @@ pub data MatchView {
 }
 
 pub fn evidence_view(state: State, id: Str, flag: Flag) -> EvidenceView {
+  // It shows the saved flag, with every listed match in its place.
+  claim result.threshold == flag.threshold
+    and result.match_count == flag.match_count
+    and result.verdict == flag.verdict
+    and result.matches.size == flag.matches.size
+  claim every at, found in flag.matches {
+    result.matches[at].photo == found.photo_id
+      and result.matches[at].distance == found.distance
+      and result.matches[at].same_file == found.is_same_file
+  }
+
   EvidenceView {
     photo: id,
     status: state.photo(id).status(),

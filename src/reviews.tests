@@ -48,6 +48,27 @@ test "the evidence lists the ten closest matches, with the same file first" with
   })
 }
 
+test "a flag opens the ten pictures that it lists, and no other match" with scenarios {
+  with_server(() => {
+    (astor, savoy) = (add_site("astor"), add_site("savoy"))
+    var earlier = List<Text>()
+    for bits in 1..=11 {
+      sent = send(astor, add_visit(astor, bits), "{bits}", flipped(print_of(1), bits))
+      earlier.push(sent.text_at("id"))
+    }
+
+    path = send(savoy, add_visit(savoy, 1), "copy", print_of(1)).text_at("evidence")
+    later = send(astor, add_visit(astor, 12), "later", print_of(1)).text_at("id")
+    for at, id in earlier[..10] {
+      expect savoy.cleaner.get("{path}/{id}").bytes() == jpeg("{at + 1}")
+      expect savoy.cleaner.get("/photos/{id}/picture").status() == 404
+      expect savoy.cleaner.get("/photos/{id}/evidence").status() == 404
+    }
+
+    for id in [earlier[10], later] { expect savoy.cleaner.get("{path}/{id}").status() == 404 }
+  })
+}
+
 fn add_flagged(site: Site) -> scenarios.Reply {
   _ = send(site, add_visit(site, 1), "a", print_of(1))
   send(site, add_visit(site, 2), "b", print_of(1))
