@@ -12,6 +12,7 @@ import server/saved_state
 import ./accounts
 import ./hotels
 import ./photos
+import ./privacy
 import ./reviews
 import ./state { admin_role, database, supervisor_role }
 import ./visits

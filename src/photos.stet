@@ -5,14 +5,14 @@ import server/attachments
 import server/http { Request, SignedIn }
 import server/rules
 import server/verbs { Verbs }
-import ./access
+import ./access { Viewer }
 import ./fingerprint { Fingerprint, grid_from_hex }
 import ./intake { max_picture_bytes }
 import ./paging { listing, Listing, PageSize, Paging }
 import ./photo { Photo, Status }
 import ./photo_views { photo_view, PhotoView }
 import ./screening { Upload }
-import ./state { database }
+import ./state { database, State, Visit }
 
 pub fn add_routes(edit router: http.Router<Text>) {
   // A search takes about 6 µs for each match. The usual CPU limit would refuse a picture for
@@ -56,7 +56,7 @@ fn upload(
     (state, tx, file, file_type) => {
       visit = access.visit_to_photograph(state, tx, id)
       arrived = Upload { visit_id: id, visit, file, media_type: file_type.media_type, grid, print }
-      sender = access.Viewer.cleaner(visit.cleaner)
+      sender = Viewer.cleaner(visit.cleaner)
       match intake.submit(edit state, edit tx, arrived) {
         :added(new) => http.json_of(201, photo_view(sender, new, state.photo(new)))
         :retry(first) => http.json_of(200, photo_view(sender, first, state.photo(first)))
@@ -71,14 +71,23 @@ fn list_for_visit(
   id: Str,
   paging: Paging,
 ) -> Listing<PhotoView> {
-  database.read(request, state => {
-    viewer = access.viewer_for(state, caller)
-    _ = access.visit(state, viewer, id)
-    photos = state.photos.all_with_key(it => it.visit, id)
-    listing(
-      photos.page(paging.from, paging.limit, (key, photo) => view_if_seen(viewer, key, photo))
-    )
-  })
+  database.read(
+    request,
+    state => page_of_visit(state, access.viewer_for(state, caller), id, paging),
+  )
+}
+
+fn page_of_visit(state: State, viewer: Viewer, id: Str, paging: Paging) -> Listing<PhotoView> {
+  claim if succeeds {
+    every item in result.items { is_fit_to_list(state, viewer, item) }
+  }
+
+  // Whether it's refused depends on the visit, and not on its photos.
+  claim succeeds == (state.visits.row(id) is some(visit) and is_viewers_own(viewer, visit))
+
+  _ = access.visit(state, viewer, id)
+  photos = state.photos.all_with_key(it => it.visit, id)
+  listing(photos.page(paging.from, paging.limit, (key, photo) => view_if_seen(viewer, key, photo)))
 }
 
 data Wanted is http.Query {
@@ -88,18 +97,31 @@ data Wanted is http.Query {
   limit: PageSize = 50,
 }
 
-// Lists the viewer's photos in order of their visits' days.
 fn list(caller: SignedIn<Text>, request: Request, wanted: Wanted) -> Listing<PhotoView> {
-  database.read(request, state => {
-    viewer = access.viewer_for(state, caller)
-    (audience, status) = (viewer.audience(), wanted.status.name)
-    var photos = state.photos.all_by(it => it.audience).under((audience, status))
-    if wanted.since is some(day) { photos = photos.from((audience, status, day)) }
-    listing(photos.page(wanted.from, wanted.limit, (id, photo) => view_if_seen(viewer, id, photo)))
-  })
+  database.read(request, state => page_of_wanted(state, access.viewer_for(state, caller), wanted))
 }
 
-fn view_if_seen(viewer: access.Viewer, id: Str, photo: Photo) -> PhotoView? {
+// Lists the viewer's photos in order of their visits' days.
+fn page_of_wanted(state: State, viewer: Viewer, wanted: Wanted) -> Listing<PhotoView> {
+  claim every item in result.items { is_fit_to_list(state, viewer, item) }
+
+  (audience, status) = (viewer.audience(), wanted.status.name)
+  var photos = state.photos.all_by(it => it.audience).under((audience, status))
+  if wanted.since is some(day) { photos = photos.from((audience, status, day)) }
+  listing(photos.page(wanted.from, wanted.limit, (id, photo) => view_if_seen(viewer, id, photo)))
+}
+
+spec fn is_fit_to_list(state: State, viewer: Viewer, item: PhotoView) -> Bool {
+  state.photos.row(item.id) is some(photo)
+    and is_viewers_own(viewer, photo.visit)
+    and (viewer is not :hotel(_) or (photo.status() == :accepted and item.evidence is none))
+}
+
+spec fn is_viewers_own(viewer: Viewer, visit: Visit) -> Bool {
+  viewer == :supervisor or viewer == :cleaner(visit.cleaner) or viewer == :hotel(visit.hotel)
+}
+
+fn view_if_seen(viewer: Viewer, id: Str, photo: Photo) -> PhotoView? {
   if viewer.may_see_photo(photo) { photo_view(viewer, id, photo) } else { none }
 }
 
