@@ -105,3 +105,12 @@ test "all that ever changes in a photo is one verdict, by a supervisor" {
   expect not may_put("sue", "judged", flagged().with_verdict(rejection("sue")))
   expect not is_allowed("ann", state => state.add("new", flagged().with_verdict(rejection("sue"))))
 }
+
+test "a hotel's index has none of the photos that are hidden from it" {
+  var state = State {}
+  state.add("waiting", flagged())
+  state.add("rejected", flagged().with_verdict(rejection("sue")))
+  state.add("accepted", Photo { ..flagged(), flag: none })
+  expect state.photos.all_by(it => it.audience).under("astor").keys() == ["accepted"]
+  expect state.photos.all_by(it => it.audience).under("ann").count() == 3
+}
