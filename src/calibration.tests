@@ -22,6 +22,14 @@ test "a few odd samples don't count, and nor do old ones" {
   expect with_samples(List.filled(500, 9) + List.filled(200, 36)).threshold() == 24
 }
 
+test "the baseline comes from exactly the latest 200 samples" {
+  // The 21st closest of 200 sets it, so it jumps when the first of these 21 is forgotten.
+  close = List.filled(21, 9)
+  expect with_samples(close + List.filled(179, 36)).threshold() == 6
+  expect with_samples(close + List.filled(180, 36)).threshold() == 24
+  expect with_samples(List.filled(201, 36)).samples.size == 200
+}
+
 // Returns the threshold after each verdict.
 fn thresholds_after(verdicts: [(Finding, Int)]) -> List<Int> {
   var calibration = Calibration {}, thresholds = List<Int>()

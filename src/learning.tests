@@ -1,6 +1,10 @@
+import server/attachments
 import server/scenarios { Reply }
-import ./samples { flipped, print_of }
+import ./fingerprint { Fingerprint }
+import ./photo { Match, Photo, Verdict }
+import ./samples { double_room_visit, flipped, print_of }
 import ./scenes { add_site, add_visit, give_verdict, send, Site, with_server }
+import ./state { Visit }
 
 fn learned(site: Site) -> Reply { site.boss.get("/hotels/{site.hotel}/thresholds") }
 
@@ -73,4 +77,80 @@ test "a verdict on the very same file doesn't move the threshold" with scenarios
     expect give_verdict(site.boss, flagged, "reused").status() == 200
     expect learned(site).int_at("items.size") == 0
   })
+}
+
+fn accepted(visit_id: Str) -> Photo {
+  Photo {
+    visit_id,
+    visit: double_room_visit(),
+    uploaded_at: Moment.epoch(),
+    file: attachments.fake_file(),
+    media_type: "image/jpeg",
+    flag: none,
+  }
+}
+
+fn flagged(visit_id: Str, finding: Finding?) -> Photo {
+  matches = [Match { photo_id: "earlier", distance: 3, is_same_file: false }]
+  verdict = finding.map(found => Verdict {
+    finding: found,
+    note: "",
+    supervisor: "sue",
+    given_at: Moment.epoch(),
+  })
+
+  flag = Flag { threshold: 16, typical_distance: none, matches, match_count: 1, verdict }
+  Photo { ..accepted(visit_id), flag }
+}
+
+// Like the server's ids, these are in order of time.
+fn State.add(edit self, take photo: Photo, print: Fingerprint) -> ignorable Text {
+  id = @photos.size().zero_pad(5)
+  @photos.insert(id, photo)
+  @index.insert(id, print)
+  id
+}
+
+// Adds photos that are 10, 20 and 30 bits from `print_of(0)`, in that order, and then some far
+// ones.
+fn State.add_near_then_far(edit self, far_photo: Photo, far_count: Int) {
+  for bits in [10, 20, 30] { @add(accepted("near"), flipped(print_of(0), bits)) }
+  for seed in 1..=far_count { @add(far_photo, print_of(seed)) }
+}
+
+fn State.samples_from(edit self, id: Str) -> List<Int> {
+  learn_from_accepted(edit self, id)
+  @calibration(double_room_visit()).samples.map(sample => Int(sample))
+}
+
+test "a sample comes from exactly the latest 1,000 pictures, counting the new one and its visit's" {
+  (far_count, nearest) = each((996, 10), (997, 20), (998, 30))
+  far_photo = each(accepted("far"), flagged("far", :separate), accepted("new"))
+  var state = State {}
+  state.add_near_then_far(far_photo, far_count)
+  id = state.add(accepted("new"), print_of(0))
+  expect state.samples_from(id) == [nearest]
+}
+
+test "waiting and rejected pictures, and other room types, take up none of the 1,000" {
+  far_photo = each(
+    flagged("far", none),
+    flagged("far", :reused),
+    Photo { ..accepted("far"), visit: Visit { ..double_room_visit(), room_type: "suite" } },
+    Photo { ..accepted("far"), visit: Visit { ..double_room_visit(), hotel: "savoy" } },
+  )
+
+  var state = State {}
+  state.add_near_then_far(far_photo, 1_000)
+  state.add(far_photo, print_of(0))
+  id = state.add(accepted("new"), print_of(0))
+  expect state.samples_from(id) == [10]
+}
+
+test "a picture that's cleared long after its upload is compared with the latest 1,000" {
+  (far_count, nearest) = each((997, 10), (998, 20))
+  var state = State {}
+  id = state.add(flagged("old", :separate), print_of(0))
+  state.add_near_then_far(accepted("far"), far_count)
+  expect state.samples_from(id) == [nearest]
 }
