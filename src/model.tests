@@ -1,0 +1,158 @@
+// Compares the server with a plain list of pictures. The model takes each threshold from the
+// server, and shares no code with it.
+import server/scenarios { TestClient }
+import ./samples { flipped, print_of }
+import ./scenes { add_site, add_visit, jpeg, send, Site, with_server }
+
+// There are few of each, so that they often repeat. Even visits are at one hotel, and odd at
+// another.
+type VisitNumber = Int where 0 <= it < 4
+type FileNumber = Int where 0 <= it < 6
+
+// Fingerprints lie on a line, so the distance between two is the difference of their positions.
+table Spot | position: Int {
+  start    | 0
+  near     | 4
+  inside   | 15
+  edge     | 16
+  outside  | 17
+  beyond   | 32
+  far      | 100
+}
+
+data Sending { visit: VisitNumber, file: FileNumber, spot: Spot }
+type Step = send(Sending) | clear_oldest | reject_oldest | lose_power
+
+// `status` and `evidence` are in the server's words.
+data Picture { id: Text, sent: Sending, status: Text, evidence: Evidence? }
+data Evidence { threshold: Int, match_count: Int, matches: List<(Text, Int)> }
+
+data Model {
+  sites: List<Site>,
+  visits: List<Text>,
+  pictures: List<Picture> = [],
+  answers: List<(Sending, Text)> = [],
+}
+
+fn Sending.distance_to(self, other: Sending) -> Int { (@spot.position - other.spot.position).abs() }
+
+fn threshold_at(site: Site) -> Int {
+  learned = site.boss.get("/hotels/{site.hotel}/thresholds")
+  if learned.int_at("items.size") == 0 { 16 } else { learned.int_at("items.0.threshold") }
+}
+
+fn Model.retried_id(self, sent: Sending, threshold: Int) -> Text? {
+  for (earlier, id) in @answers {
+    if earlier.visit == sent.visit and earlier.file == sent.file { return id }
+  }
+
+  own = @pictures.filter(it => it.sent.visit == sent.visit and it.status != "rejected")
+  closest = try own.min_by(it => it.sent.distance_to(sent))
+  if closest.sent.distance_to(sent) <= max(threshold, 8) { closest.id } else { none }
+}
+
+fn Model.evidence_against(self, sent: Sending, threshold: Int) -> Evidence? {
+  matches = @pictures
+    .filter(it => it.sent.visit != sent.visit)
+    .filter(it => it.sent.file == sent.file or it.sent.distance_to(sent) <= threshold)
+    .sorted_by(it => (it.sent.file != sent.file, it.sent.distance_to(sent)))
+    .map(it => (copy it.id, it.sent.distance_to(sent)))
+  if matches.is_empty() { return none }
+  Evidence { threshold, match_count: matches.size, matches: matches.first_items(10) }
+}
+
+fn Model.send(edit self, sent: Sending) {
+  site = @sites[sent.visit % 2]
+  threshold = threshold_at(site)
+  reply = send(site, @visits[sent.visit], "{sent.file}", flipped(print_of(1), sent.spot.position))
+  id = reply.text_at("id")
+  if @retried_id(sent, threshold) is some(first) {
+    expect reply.status() == 200 and id == first
+  } else {
+    evidence = @evidence_against(sent, threshold)
+    status = if evidence is none { "accepted" } else { "under_review" }
+    expect reply.status() == 201 and reply.text_at("status") == status
+    @pictures.push(Picture { id, sent, status, evidence })
+  }
+
+  @answers.push((sent, id))
+}
+
+fn Model.judge_oldest(edit self, finding: Str, status: Str) {
+  edit picture = @pictures.first_where(it => it.status == "under_review") else return
+  expect @sites[0].boss.put("/photos/{picture.id}/verdict", "\{\"finding\":\"{finding}\"}").status()
+    == 200
+  picture.status = status
+}
+
+fn listed_in_pages(client: TestClient, list: Str) -> List<Text> {
+  var ids = List<Text>(), cursor = ""
+  loop {
+    page = client.get("{list}&limit=2&from={cursor}")
+    for at in 0..page.int_at("items.size") { ids.push(page.text_at("items.{at}.id")) }
+    if page.json_at("next") == "null" { return ids }
+    cursor = page.text_at("next")
+  }
+}
+
+fn Model.check_lists(self) {
+  for status in ["accepted", "under_review", "rejected"] {
+    (list, pictures) = ("/photos?status={status}", @pictures.filter(it => it.status == status))
+    expect listed_in_pages(@sites[0].boss, list) == pictures.map(it => copy it.id)
+    for number, site in @sites {
+      own = pictures.filter(it => it.sent.visit % 2 == number).map(it => copy it.id)
+      expect listed_in_pages(site.cleaner, list) == own
+      expect listed_in_pages(site.desk, list) == if status == "accepted" { own } else { [] }
+    }
+  }
+
+  for number, visit in @visits {
+    accepted = @pictures.filter(it => it.sent.visit == number and it.status == "accepted")
+    expect listed_in_pages(@sites[number % 2].desk, "/visits/{visit}/photos?")
+      == accepted.map(it => copy it.id)
+  }
+}
+
+fn Model.check_picture(self, picture: Picture) {
+  (site, path) = (@sites[picture.sent.visit % 2], "/photos/{picture.id}")
+  expect site.cleaner.get("{path}/picture").bytes() == jpeg("{picture.sent.file}")
+  expect site.desk.get("{path}/picture").status()
+    == if picture.status == "accepted" { 200 } else { 404 }
+
+  shown = site.cleaner.get("{path}/evidence")
+  expect shown.status() == if picture.evidence is none { 404 } else { 200 }
+  evidence = picture.evidence else return
+  expect evidence == Evidence {
+    threshold: shown.int_at("threshold"),
+    match_count: shown.int_at("match_count"),
+    matches: List.filled_by(shown.int_at("matches.size"), at => {
+      (shown.text_at("matches.{at}.photo"), shown.int_at("matches.{at}.distance"))
+    }),
+  }
+}
+
+// Each turn sends a picture before its step, so that there are enough pictures to judge.
+test "the server agrees with a plain list of pictures" (turns: [(Sending, Step); 12])
+    with scenarios {
+  set_time_limit(5m)
+  with_server(() => {
+    sites: List<Site> = [add_site("astor"), add_site("savoy")]
+    var model = Model { sites, visits: List.filled_by(4, at => add_visit(sites[at % 2], at + 1)) }
+    for (sent, step) in turns {
+      model.send(sent)
+      match step {
+        :send(other) => model.send(other)
+        :clear_oldest => model.judge_oldest("separate", "accepted")
+        :reject_oldest => model.judge_oldest("reused", "rejected")
+        :lose_power => {
+          scenarios.power_loss()
+          scenarios.start([])
+        }
+      }
+    }
+
+    for (sent, _) in copy model.answers { model.send(sent) }
+    model.check_lists()
+    for picture in model.pictures { model.check_picture(picture) }
+  })
+}
