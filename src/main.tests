@@ -25,6 +25,25 @@ test "whatever fails, an acknowledged picture is kept, and its retry isn't flagg
   })
 }
 
+test "whatever fails, a look-alike that was answered stays a retry" with scenarios {
+  set_time_limit(5m)
+  with_server(() => {
+    site = add_site("astor")
+    _ = send(site, add_visit(site, 1), "other", print_of(2))
+    visit = add_visit(site, 2)
+    first = send(site, visit, "a", print_of(1))
+    replies = simulate(() => tasks.map_index(2, _ => send(site, visit, "smaller", print_of(1))))
+
+    // With this grid, the file would be flagged if it had been forgotten.
+    if replies.any(reply => reply.end is :status(200)) {
+      expect send(site, visit, "smaller", print_of(2)).body == first.body
+    }
+
+    expect send(site, visit, "smaller", print_of(1)).body == first.body
+    expect site.boss.get("/visits/{visit}/photos").int_at("items.size") == 1
+  })
+}
+
 test "whatever fails, an acknowledged verdict is kept, and is learned from once" with scenarios {
   set_time_limit(5m)
   with_server(() => {
