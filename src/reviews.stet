@@ -9,7 +9,7 @@ import ./learning
 import ./photo { Finding, Note, Verdict }
 import ./photo_views { evidence_view, EvidenceView, photo_view }
 import ./photos
-import ./state { database, State }
+import ./state { database, State, supervisor_role }
 
 pub fn add_routes(edit router: http.Router<Text>) {
   router.read("GET /photos/:id/evidence", show_evidence)
@@ -48,6 +48,16 @@ fn put_verdict(caller: Staff<Text>, request: Request, id: Str, new: NewVerdict) 
 
 // A verdict is final. Repeating its finding changes nothing, and contradicting it fails.
 fn judge(edit state: State, tx: Tx, id: Str, new: NewVerdict) {
+  claim succeeds
+    == (tx.role >= supervisor_role
+      and (old state).photos.row(id)?.flag is some(raised)
+      and (raised.verdict is none or raised.verdict?.finding == new.finding))
+  claim if succeeds {
+    state.photos.differs_only_at((old state).photos, id)
+      and state.photos.row(id) is some(judged)
+      and judged.status() == if new.finding == :reused { :rejected } else { :accepted }
+  }
+
   photo = access.photo_to_judge(state, tx, id)
   flag = photo.flag else fail error.conflict("this picture wasn't flagged", code: "not_flagged")
   if flag.verdict is some(first) {
