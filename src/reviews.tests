@@ -110,6 +110,25 @@ test "a rejected picture keeps its evidence, and a new one that looks like it ge
   })
 }
 
+test "a rejected copy that's altered and sent again still waits for a review" with scenarios {
+  with_server(() => {
+    site = add_site("astor")
+    _ = send(site, add_visit(site, 1), "original", print_of(1))
+    visit = add_visit(site, 2)
+    rejected = send(site, visit, "copy", flipped(print_of(1), 16))
+    expect give_verdict(site.boss, rejected, "reused").text_at("status") == "rejected"
+
+    // The verdict has raised the threshold to 18, so this is just out of the original's reach.
+    altered = send(site, visit, "altered", flipped(print_of(1), 19))
+    expect altered.status() == 201 and altered.text_at("status") == "under_review"
+    expect site.desk.get(altered.text_at("picture")).status() == 404
+
+    evidence = site.cleaner.get(altered.text_at("evidence"))
+    expect evidence.int_at("match_count") == 1 and evidence.int_at("matches.0.distance") == 3
+    expect evidence.text_at("matches.0.photo") == rejected.text_at("id")
+  })
+}
+
 test "of two opposite verdicts at once, one stands for good" with scenarios {
   with_server(() => {
     site = add_site("astor")
