@@ -4,7 +4,7 @@ import server/saved_state { Tx }
 import ./fingerprint { Fingerprint }
 import ./learning
 import ./photo { Photo }
-import ./screening { is_match, is_retry_of, is_true_flag, Upload, was_screened }
+import ./screening { is_fresh, is_retry_of, is_true_flag, Upload, was_screened }
 import ./state { State }
 
 // Together these stay within the store's quota of 1 GiB for each owner of files, which is a visit.
@@ -62,7 +62,7 @@ pub fn submit(edit state: State, edit tx: Tx, upload: Upload) -> Outcome {
       and result is :added(id)
       and state.photos.row(id) is some(new)
       and new.flag is none {
-    every earlier: Text { not is_match(old state, upload, 4, earlier) }
+    is_fresh(old state, upload, 4)
   }
 
   // Only a visit's limits refuse an upload, and looking like another visit's picture never does.
@@ -90,8 +90,7 @@ pub fn submit(edit state: State, edit tx: Tx, upload: Upload) -> Outcome {
   claim if succeeds and result is :added(id) {
     state.photos.row(id) is some(new) and match new.flag {
       some(flag) => new.status() == :under_review and is_true_flag(old state, upload, learned, flag)
-      none => new.status() == :accepted
-        and every earlier: Text { not is_match(old state, upload, learned, earlier) }
+      none => new.status() == :accepted and is_fresh(old state, upload, learned)
     }
   }
 

@@ -43,8 +43,19 @@ pub spec fn is_match(state: State, upload: Upload, threshold: Int, id: Text) -> 
       or state.index.is_near(id, upload.print, threshold))
 }
 
-// Whether the photo `id`, which is new in `after`, is no retry, and has a true flag just if it
-// matches an earlier photo.
+// Whether the upload is unlike every earlier photo, whoever sent it and whatever became of it. This
+// doesn't call the two rules above, so that it notices a picture that falls between them.
+pub spec fn is_fresh(state: State, upload: Upload, threshold: Int) -> Bool {
+  every id: Text {
+    if state.photos.row(id) is some(earlier) {
+      earlier.file.sha256 != upload.file.sha256
+        and not state.index.is_near(id, upload.print, threshold)
+    }
+  }
+}
+
+// Whether the photo `id`, which is new in `after`, is no retry, and either has a true flag or is
+// fresh.
 pub spec fn was_screened(before: State, after: State, id: Text) -> Bool {
   Photo { visit_id, visit, file, media_type, flag, .. } = after.photos.row(id) else return false
   grid = after.grids.row(id) else return false
@@ -54,7 +65,7 @@ pub spec fn was_screened(before: State, after: State, id: Text) -> Bool {
 
   every earlier: Text { not is_retry_of(before, upload, threshold, earlier) } and match flag {
     some(raised) => is_true_flag(before, upload, threshold, raised)
-    none => every earlier: Text { not is_match(before, upload, threshold, earlier) }
+    none => is_fresh(before, upload, threshold)
   }
 }
 
