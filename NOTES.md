@@ -12,7 +12,7 @@
 2. Sending my picture again for the same visit never gets me flagged. Once a file has been answered for a visit, it's a retry whenever it's sent for that visit again.
 3. No picture is rejected for looking like another. Only a supervisor's verdict rejects one.
 4. If my picture is flagged, I can see why, and that evidence never changes.
-5. A picture that's unusually close to another visit's waits for a supervisor.
+5. A picture that's unusually close to another visit's, or to a rejected one, waits for a supervisor.
 6. A hotel gets the accepted pictures of its own rooms, and no others.
 7. A picture or a verdict that the service has acknowledged is never lost.
 

@@ -53,7 +53,7 @@ fn Model.retried_id(self, sent: Sending, threshold: Int) -> Text? {
 
 fn Model.evidence_against(self, sent: Sending, threshold: Int) -> Evidence? {
   matches = @pictures
-    .filter(it => it.sent.visit != sent.visit)
+    .filter(it => it.sent.visit != sent.visit or it.status == "rejected")
     .filter(it => it.sent.file == sent.file or it.sent.distance_to(sent) <= threshold)
     .sorted_by(it => (it.sent.file != sent.file, it.sent.distance_to(sent)))
     .map(it => (copy it.id, it.sent.distance_to(sent)))

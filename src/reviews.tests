@@ -106,7 +106,7 @@ test "a rejected picture keeps its evidence, and a new one that looks like it ge
     expect again.status() == 200 and again.text_at("status") == "rejected"
     retaken = send(site, flagged.text_at("visit"), "c", print_of(1))
     expect retaken.status() == 201 and retaken.text_at("status") == "under_review"
-    expect site.cleaner.get(retaken.text_at("evidence")).int_at("match_count") == 1
+    expect site.cleaner.get(retaken.text_at("evidence")).int_at("match_count") == 2
   })
 }
 

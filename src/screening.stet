@@ -35,10 +35,10 @@ spec fn is_look_alike_of(state: State, upload: Upload, threshold: Int, id: Text)
     and state.index.is_near(id, upload.print, max(threshold, 8))
 }
 
-// Whether the photo `id` is another visit's, and is the same file or unusually close.
+// Whether the photo `id` is another visit's or rejected, and is the same file or unusually close.
 pub spec fn is_match(state: State, upload: Upload, threshold: Int, id: Text) -> Bool {
   state.photos.row(id) is some(earlier)
-    and earlier.visit_id != upload.visit_id
+    and (earlier.visit_id != upload.visit_id or earlier.status() == :rejected)
     and (earlier.file.sha256 == upload.file.sha256
       or state.index.is_near(id, upload.print, threshold))
 }
@@ -211,7 +211,10 @@ fn all_matches(state: State, upload: Upload, threshold: Radius) -> List<Match> {
       }
     }
 
-    if state.photo(id).visit_id != upload.visit_id { matches.push(compare(state, upload, id)) }
+    earlier = state.photo(id)
+    if earlier.visit_id != upload.visit_id or earlier.status() == :rejected {
+      matches.push(compare(state, upload, id))
+    }
   }
 
   spec ids = matching_ids(state, upload, threshold)
