@@ -24,6 +24,26 @@ test "a reused file is flagged in another hotel, even with a forged grid" with s
   })
 }
 
+test "a file that was taken as one visit's retry is flagged for another" with scenarios {
+  second_print = flipped(print_of(1), 16)
+  reused_print = each(second_print, print_of(3))  // the true grid, or a forged one
+  with_server(() => {
+    (astor, savoy) = (add_site("astor"), add_site("savoy"))
+    visit = add_visit(astor, 1)
+    first = send(astor, visit, "first", print_of(1))
+    expect send(astor, visit, "second", second_print).body == first.body
+
+    // This lowers the other hotel's threshold to 15, so that "first" is no match there.
+    _ = send(savoy, add_visit(savoy, 1), "a", print_of(2))
+    cleared = send(savoy, add_visit(savoy, 2), "b", flipped(print_of(2), 16))
+    _ = give_verdict(savoy.boss, cleared, "separate")
+
+    reused = send(savoy, add_visit(savoy, 3), "second", reused_print)
+    expect reused.status() == 201 and reused.text_at("status") == "under_review"
+    expect send(astor, visit, "second", second_print).body == first.body
+  })
+}
+
 test "a retry isn't flagged, even recompressed and after someone has copied the picture"
     with scenarios {
   with_server(() => {
