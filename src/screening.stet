@@ -43,12 +43,13 @@ pub spec fn is_match(state: State, upload: Upload, threshold: Int, id: Text) -> 
       or state.index.is_near(id, upload.print, threshold))
 }
 
-// Whether the upload is unlike every earlier photo, whoever sent it and whatever became of it. This
-// doesn't call the two rules above, so that it notices a picture that falls between them.
+// Whether the upload's file has never been answered, and it's unlike every earlier photo, whoever
+// sent that and whatever became of it. This doesn't call the two rules above, so that it notices a
+// picture that falls between them.
 pub spec fn is_fresh(state: State, upload: Upload, threshold: Int) -> Bool {
   every id: Text {
     if state.photos.row(id) is some(earlier) {
-      earlier.file.sha256 != upload.file.sha256
+      not state.has_answered(earlier.visit_id, upload.file.sha256, id)
         and not state.index.is_near(id, upload.print, threshold)
     }
   }
