@@ -1,7 +1,7 @@
 # Notes
 
 ## Open questions
-- **Can the cleaners' app be trusted to make the grid?** The spec has the grid sent with the picture, and the service doesn't decode pictures, so it can't tell that the two agree. A file that was kept before is caught whatever its grid says. Someone who both alters the file and forges its grid isn't.
+- **Can the cleaners' app be trusted to make the grid?** The spec has the grid sent with the picture, and the service doesn't decode pictures, so it can't tell that the two agree. A file that was answered before is caught whatever its grid says. Someone who both alters the file and forges its grid isn't.
 - **Who says what a visit is?** Here a supervisor schedules it. If cleaners named their own visits, they could call any reuse a retry.
 - **Is a different file that looks the same a retry?** Here it is, since a phone may recompress before it resends. So a retake that's nearly identical isn't kept, and the reply's `sha256` is the first file's. After a rejection, a new look-alike is screened afresh, but a file that was already answered with the rejected photo still gets that answer.
 - **May a hotel guess that a picture was held?** No reply says so, but a cleared picture appears later than its `uploaded_at`, which a hotel that keeps asking could notice.

@@ -51,11 +51,15 @@ fn Model.retried_id(self, sent: Sending, threshold: Int) -> Text? {
   if closest.sent.distance_to(sent) <= max(threshold, 8) { closest.id } else { none }
 }
 
+fn Model.has_answered(self, file: FileNumber, picture: Picture) -> Bool {
+  @answers.any(((earlier, id)) => earlier.file == file and id == picture.id)
+}
+
 fn Model.evidence_against(self, sent: Sending, threshold: Int) -> Evidence? {
   matches = @pictures
     .filter(it => it.sent.visit != sent.visit or it.status == "rejected")
-    .filter(it => it.sent.file == sent.file or it.sent.distance_to(sent) <= threshold)
-    .sorted_by(it => (it.sent.file != sent.file, it.sent.distance_to(sent)))
+    .filter(it => @has_answered(sent.file, it) or it.sent.distance_to(sent) <= threshold)
+    .sorted_by(it => (not @has_answered(sent.file, it), it.sent.distance_to(sent)))
     .map(it => (copy it.id, it.sent.distance_to(sent)))
   if matches.is_empty() { return none }
   Evidence { threshold, match_count: matches.size, matches: matches.first_items(10) }

@@ -23,6 +23,7 @@ pub data Flag {
   verdict: Verdict? = none,
 } where 1 <= matches.size <= match_count
 
+// `is_same_file` says that the flagged file is this photo's, or was taken as a retry of it.
 pub data Match { photo_id: Text, distance: Distance, is_same_file: Bool }
 
 // `separate` says that the photo is a copy of none of its listed matches.

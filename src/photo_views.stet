@@ -60,6 +60,7 @@ pub data MatchView {
   photo: Text,
   distance: Int,
   same_file: Bool,
+  as_retry: Bool,  // That file was sent as a retry of this picture, so it wasn't kept.
   hotel: Text,
   room: Text,
   day: Date,
@@ -100,6 +101,7 @@ fn match_view(state: State, flagged_id: Str, found: Match) -> MatchView {
     photo: found.photo_id,
     distance: found.distance,
     same_file: found.is_same_file,
+    as_retry: found.is_same_file and earlier.file.sha256 != state.photo(flagged_id).file.sha256,
     hotel: earlier.visit.hotel,
     room: earlier.visit.room,
     day: earlier.visit.day,

@@ -17,6 +17,7 @@ test "a cleaner sees the evidence, including another cleaner's picture but not t
     expect evidence.int_at("threshold") == 16 and evidence.int_at("matches.0.distance") == 3
     expect evidence.text_at("fingerprint") == flipped(print_of(1), 3).hex()
     expect evidence.text_at("matches.0.photo") == original
+    expect evidence.json_at("matches.0.as_retry") == "false"
     expect evidence.text_at("matches.0.grid") == codec.hex(grid_with(print_of(1)))
     expect not evidence.contains(astor.cleaner_id) and not evidence.contains("astor-cleaner")
 
@@ -45,6 +46,7 @@ test "the evidence lists the ten closest matches, with the same file first" with
     )
     expect distances == [12, 1, 2, 3, 4, 5, 6, 7, 8, 9] and evidence.int_at("match_count") == 12
     expect evidence.json_at("matches.0.same_file") == "true"
+    expect evidence.json_at("matches.0.as_retry") == "false"
   })
 }
 

@@ -39,8 +39,7 @@ spec fn is_look_alike_of(state: State, upload: Upload, threshold: Int, id: Text)
 pub spec fn is_match(state: State, upload: Upload, threshold: Int, id: Text) -> Bool {
   state.photos.row(id) is some(earlier)
     and (earlier.visit_id != upload.visit_id or earlier.status() == :rejected)
-    and (earlier.file.sha256 == upload.file.sha256
-      or state.index.is_near(id, upload.print, threshold))
+    and (is_same_file(state, upload, id) or state.index.is_near(id, upload.print, threshold))
 }
 
 // Whether the upload's file has never been answered, and it's unlike every earlier photo, whoever
@@ -111,8 +110,10 @@ spec fn is_closer(state: State, upload: Upload, id: Text, other: Text) -> Bool {
   distance_to(state, upload, id) < distance_to(state, upload, other)
 }
 
+// Whether the upload's file is the photo `id`, or was taken as a retry of it.
 spec fn is_same_file(state: State, upload: Upload, id: Text) -> Bool {
-  state.photos.row(id) is some(earlier) and earlier.file.sha256 == upload.file.sha256
+  state.photos.row(id) is some(earlier)
+    and state.has_answered(earlier.visit_id, upload.file.sha256, id)
 }
 
 spec fn distance_to(state: State, upload: Upload, id: Text) -> Int {
@@ -199,7 +200,7 @@ fn all_matches(state: State, upload: Upload, threshold: Radius) -> List<Match> {
 
   // The grid is the sender's word, so a file that's been seen before counts whatever its grid is.
   var candidates = state.index.near(upload.print, threshold)
-  candidates.extend(state.photos.all_with_key(it => it.sha256, upload.file.sha256).keys())
+  candidates.add_all(answers_to_file(state, upload))
 
   var matches = List<Match>()
   for id in candidates {
@@ -224,11 +225,38 @@ fn all_matches(state: State, upload: Upload, threshold: Radius) -> List<Match> {
   matches
 }
 
+// Returns the photos that the upload's file has been answered with, for any visit.
+fn answers_to_file(state: State, upload: Upload) -> Set<Text> {
+  claim every id: Text { result.has(id) == is_same_file(state, upload, id) }
+
+  sha256 = upload.file.sha256
+  var ids = Set.of(state.photos.all_with_key(it => it.sha256, sha256).keys())
+  for row in state.look_alikes.all_with_key(it => it.sha256, sha256) {
+    invariant every id: Text {
+      if ids.has(id) { is_same_file(state, upload, id) }
+    }
+
+    invariant every id: Text {
+      if is_same_file(state, upload, id) and state.photos.row(id) is some(earlier) {
+        ids.has(id) or _rest.rows_left().get((earlier.visit_id, sha256)) == id
+      }
+    }
+
+    ((visit_id, _), id) = (row.key(), row.value())
+    if state.photo(id).visit_id != visit_id { panic("a look-alike stands for its visit's photo") }
+    ids.add(id)
+  }
+
+  ids
+}
+
 fn compare(state: State, upload: Upload, id: Str) -> Match {
+  (earlier, sha256) = (state.photo(id), upload.file.sha256)
   Match {
     photo_id: id,
     distance: distance(state.print(id), upload.print),
-    is_same_file: state.photo(id).file.sha256 == upload.file.sha256,
+    is_same_file: earlier.file.sha256 == sha256
+      or state.look_alikes.get((earlier.visit_id, sha256)) == id,
   }
 }
 

@@ -41,6 +41,11 @@ test "a file that was taken as one visit's retry is flagged for another" with sc
     reused = send(savoy, add_visit(savoy, 3), "second", reused_print)
     expect reused.status() == 201 and reused.text_at("status") == "under_review"
     expect send(astor, visit, "second", second_print).body == first.body
+
+    evidence = savoy.cleaner.get(reused.text_at("evidence"))
+    expect evidence.text_at("matches.0.photo") == first.text_at("id")
+    expect evidence.json_at("matches.0.same_file") == "true"
+    expect evidence.json_at("matches.0.as_retry") == "true"
   })
 }
 

@@ -78,6 +78,12 @@ pub PhotoIndexes is store.Indexes<Text, Photo> {
   }
 }
 
+pub data LookAlikeIndexes { sha256: store.Index<Text> }
+
+pub LookAlikeIndexes is store.Indexes<(Text, Text), Text> {
+  fn add_keys(edit self, key: (Text, Text), _photo_id: Text) { @sha256.add(key.1) }
+}
+
 pub data State {
   accounts: store.Table<Text, Account> = store.Table(),  // by member id
   hotels: store.Table<Text, Hotel> = store.Table(),
@@ -90,7 +96,7 @@ pub data State {
 
   // For each file that wasn't kept because it looked like one of its visit's photos, that photo's
   // id. The key is the visit's id and the file's hash.
-  look_alikes: store.Table<(Text, Text), Text> = store.Table(),
+  look_alikes: store.Table<(Text, Text), Text, store.InMemory, LookAlikeIndexes> = store.Table(),
 }
 
 pub State is store.Tables
