@@ -79,6 +79,28 @@ test "a verdict on the very same file doesn't move the threshold" with scenarios
   })
 }
 
+test "clearing pictures that were sent again for a corrected visit doesn't lower the threshold"
+    with scenarios {
+  with_server(() => {
+    site = add_site("astor")
+    for round in 1..=21 {
+      _ = send(site, add_visit(site, round), "{round}", print_of(round))
+    }
+
+    expect learned(site).int_at("items.0.threshold") == 31
+
+    corrected = add_visit(site, 22)
+    for round in 1..=3 {
+      again = send(site, corrected, "{round}", print_of(round))
+      expect give_verdict(site.boss, again, "separate").text_at("status") == "accepted"
+    }
+
+    expect learned(site).int_at("items.0.threshold") == 31
+    recompressed = send(site, add_visit(site, 23), "copy", flipped(print_of(10), 5))
+    expect recompressed.text_at("status") == "under_review"
+  })
+}
+
 fn accepted(visit_id: Str) -> Photo {
   Photo {
     visit_id,
