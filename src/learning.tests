@@ -1,8 +1,10 @@
 import server/attachments
+import server/saved_state { Tx }
 import server/scenarios { Reply }
 import ./fingerprint { Fingerprint }
+import ./intake
 import ./photo { Match, Photo, Verdict }
-import ./samples { double_room_visit, flipped, print_of }
+import ./samples { double_room_visit, flipped, print_of, upload_of }
 import ./scenes { add_site, add_visit, give_verdict, send, Site, with_server }
 import ./state { Visit }
 
@@ -112,15 +114,13 @@ fn accepted(visit_id: Str) -> Photo {
   }
 }
 
+fn verdict_of(finding: Finding) -> Verdict {
+  Verdict { finding, note: "", supervisor: "sue", given_at: Moment.epoch() }
+}
+
 fn flagged(visit_id: Str, finding: Finding?) -> Photo {
   matches = [Match { photo_id: "earlier", distance: 3, is_same_file: false }]
-  verdict = finding.map(found => Verdict {
-    finding: found,
-    note: "",
-    supervisor: "sue",
-    given_at: Moment.epoch(),
-  })
-
+  verdict = finding.map(found => verdict_of(found))
   flag = Flag { threshold: 16, typical_distance: none, matches, match_count: 1, verdict }
   Photo { ..accepted(visit_id), flag }
 }
@@ -175,4 +175,45 @@ test "a picture that's cleared long after its upload is compared with the latest
   id = state.add(flagged("old", :separate), print_of(0))
   state.add_near_then_far(accepted("far"), far_count)
   expect state.samples_from(id) == [nearest]
+}
+
+// A duplicate is one of three originals again, as the very file or as one that's all but identical.
+type Original = Int where 0 <= it < 3
+type FewBits = Int where 0 <= it <= 4
+type Likeness = same_file(grid_error: u8) | other_file(FewBits)
+data Duplicate { original: Original, likeness: Likeness, finding: Finding, judged_in_turn: u8 }
+
+fn State.upload(edit self, edit tx: Tx, content: Str, print: Fingerprint) -> ignorable Text {
+  upload = upload_of("visit {@photos.size()}", content, print)
+  :added(id) = intake.submit(edit self, edit tx, upload) else panic("each visit is new")
+  id
+}
+
+test "duplicates teach nothing about honest photos, however they're judged and in whatever order" (
+  duplicates: [Duplicate; 8],
+) {
+  var state = State {}, tx = saved_state.fake_tx("ann", Moment.epoch())
+  for seed in 0..21 { state.upload(edit tx, "{seed}", print_of(seed)) }
+  honest = state.calibration(double_room_visit())
+
+  var waiting = List<(Text, Duplicate)>()
+  for at, duplicate in duplicates {
+    (content, bits) = match duplicate.likeness {
+      :same_file(grid_error) => ("{duplicate.original}", Int(grid_error))
+      :other_file(few) => ("duplicate {at}", Int(few))
+    }
+
+    id = state.upload(edit tx, content, flipped(print_of(duplicate.original), bits))
+    waiting.push((id, duplicate))
+  }
+
+  for (id, duplicate) in waiting.sorted_by(it => it.1.judged_in_turn) {
+    photo = state.photo(id)
+    state.photos.put(id, photo.with_verdict(verdict_of(duplicate.finding)))
+    flag = photo.flag else panic("a duplicate is flagged")
+    learn_from_verdict(edit state, id, flag, duplicate.finding)
+
+    now = state.calibration(double_room_visit())
+    expect now.samples == honest.samples and now.threshold() == honest.threshold()
+  }
 }
