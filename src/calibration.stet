@@ -24,6 +24,8 @@ pub data Calibration { samples: List<Distance> = [], verdicts: List<JudgedPair> 
 pub data JudgedPair { distance: Distance, finding: Finding }
 
 pub fn Calibration.add_sample(edit self, nearest: Distance) {
+  // Every threshold flags a pair that's this close, so lowering it would only let copies through.
+  if nearest <= min_threshold { return }
   @samples = (@samples + [nearest]).last_items(max_samples)
 }
 
@@ -76,7 +78,8 @@ fn JudgedPair.vote_on(self, threshold: Int) -> Int {
   }
 }
 
-// A verdict never moves the threshold the wrong way, and one mistaken verdict can't move it far.
+// A verdict's vote never moves the threshold the wrong way, or far. This holds the baseline fixed,
+// which a cleared photo's sample can move.
 pub proof fn one_more_verdict(
   baseline: Threshold,
   fewer: [JudgedPair],

@@ -13,13 +13,17 @@ test "the threshold starts at 16, until there are 20 samples" {
 test "the threshold follows the closest tenth of the samples, within its limits" {
   spread = with_samples(List.filled_by(100, at => 119 - at))
   expect spread.threshold() == 20 and spread.typical_distance() == 70
-  expect with_samples(List.filled(20, 0)).threshold() == 4
+  expect with_samples(List.filled(20, 5)).threshold() == 4
   expect with_samples(List.filled(20, 256)).threshold() == 31
 }
 
 test "a few odd samples don't count, and nor do old ones" {
-  expect with_samples(List.filled(95, 36) + List.filled(5, 0)).threshold() == 24
+  expect with_samples(List.filled(95, 36) + List.filled(5, 5)).threshold() == 24
   expect with_samples(List.filled(500, 9) + List.filled(200, 36)).threshold() == 24
+}
+
+test "a pair that every threshold flags is no sample" {
+  expect with_samples([0, 4, 5]).samples == [5]
 }
 
 test "the baseline comes from exactly the latest 200 samples" {

@@ -27,11 +27,12 @@ pub fn learn_from_accepted(edit state: State, id: Str) {
 pub fn learn_from_verdict(edit state: State, id: Str, flag: Flag, finding: Finding) {
   claim identical(state, State { ..old state, calibrations: state.calibrations })
 
-  if finding == :separate { learn_from_accepted(edit state, id) }
-
-  // The same file is flagged whatever the threshold is, so its verdict says nothing about that.
+  // The same file is flagged whatever the threshold is, so its verdict says nothing about that. Nor
+  // is it a separate photo, even if it's cleared.
   closest = flag.matches[0]
   if closest.is_same_file { return }
+
+  if finding == :separate { learn_from_accepted(edit state, id) }
 
   visit = state.photo(id).visit
   var calibration = state.calibration(visit)
