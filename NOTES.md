@@ -1,11 +1,12 @@
 # Notes
 
 ## Open questions
-- **Can the cleaners' app be trusted to make the grid?** The spec has the grid sent with the picture, and the service doesn't decode pictures, so it can't tell that the two agree. A file that was answered before is caught whatever its grid says. Someone who both alters the file and forges its grid isn't.
+- **Should a retake share the fate of the picture that it looks like?** Here a different file within the threshold of its visit's picture is a retry, since a phone may recompress before it resends. It isn't kept, and the reply's `sha256` is the first file's. So a better shot can't replace a blurred or damaged one. And a retake that's sent while the first is waiting is answered `rejected` if that one is rejected, though no supervisor saw it, so the cleaner has to send a new file. The alternative is to keep and review retakes, which would flag some true retries.
+- **Is a new file that looks like its visit's rejected picture a retry?** Here it isn't, and it waits for a review of its own. As a retry, it would be rejected for its looks alone.
+- **Can the cleaners' app be trusted to make the grid?** The spec has the grid sent with the picture, and the service doesn't decode pictures, so it can't tell that the two agree. A file that was answered before is caught whatever its grid says. Someone who both alters the file and forges its grid isn't. They can also teach a room type a low threshold, for every cleaner: 72 forged uploads to two visits took one from 31 bits to 4, with no flag. The alternative is to make the grid on the server.
+- **Should the threshold fall below what recompression does?** Where rooms look very alike, it learns its way down to 4 bits, but recompression is taken to move a picture up to 8. Such copies then pass. A floor of 8 would catch them, and flag more honest pictures. All of these numbers were chosen with synthetic rooms, and none has been tried on real photographs.
 - **Who says what a visit is?** Here a supervisor schedules it. If cleaners named their own visits, they could call any reuse a retry.
-- **Is a different file that looks the same a retry?** Here it is, since a phone may recompress before it resends. So a retake that's nearly identical isn't kept, and the reply's `sha256` is the first file's. After a rejection, a new look-alike is screened afresh, but a file that was already answered with the rejected photo still gets that answer.
-- **May a hotel guess that a picture was held?** No reply says so, but a cleared picture appears later than its `uploaded_at`, which a hotel that keeps asking could notice.
-- **Do the starting numbers suit real photographs?** The threshold's start, limits and margins were chosen with synthetic rooms.
+- **How should a hotel learn of a late picture?** Its list is in order of the visits' days, so a hotel that only asks `since` its latest day misses an earlier day's picture that's cleared or sent afterward. One that keeps asking for earlier days can see a picture appear after its `uploaded_at`, and guess that it was held. Listing and dating a hotel's pictures by when they were accepted would end both.
 
 ## Rules that must always hold
 1. The index finds exactly the matches that comparing every fingerprint would find.
@@ -23,11 +24,11 @@
 - A visit never changes. To send another cleaner, schedule another visit. Scheduling the same room, day, round and cleaner again returns the first.
 - A room's new type applies to visits that are scheduled afterward.
 - A visit takes up to 50 pictures, at any time. Each shows when it was uploaded.
-- A visit remembers up to 1,000 files that were retries by their looks alone. A further one gets 409, and isn't remembered.
+- A visit remembers up to 1,000 files that were retries by their looks alone. A further one gets 409, and isn't remembered. Only their hashes are kept, so an altered copy of one is compared with the kept pictures alone.
 - Pictures that are waiting or rejected are searched too.
 - A flag lists its ten closest matches, with identical files first, and counts the rest.
 - A flag shows its cleaner the listed pictures, even from another cleaner or hotel, but not who sent them. A hotel is never told of a flag.
 - Only a flagged picture takes a verdict. Repeating its finding changes nothing, and contradicting it gets 409. After a mistaken rejection, the cleaner sends a new picture.
-- A verdict adjusts the baseline by its closest pair. It doesn't if that's the same file, or if it clears a pair within 4 bits, since every threshold flags those.
+- A verdict moves the threshold by its closest pair. That pair doesn't count if it's the same file, or if it's cleared and within 4 bits, since every threshold flags those.
 - A new threshold doesn't reopen earlier pictures.
 - A hotel gets each file exactly as it was sent, with any metadata.
