@@ -1,3 +1,4 @@
+import random
 import server/attachments
 import server/saved_state { Tx }
 import server/scenarios { Reply }
@@ -100,6 +101,35 @@ test "clearing pictures that were sent again for a corrected visit doesn't lower
     expect learned(site).int_at("items.0.threshold") == 31
     recompressed = send(site, add_visit(site, 23), "copy", flipped(print_of(10), 5))
     expect recompressed.text_at("status") == "under_review"
+  })
+}
+
+// Flips `count` bits that are chosen at random, so that a chain of these doesn't turn back.
+fn stepped(print: Fingerprint, count: Int, edit rng: random.Rng) -> Fingerprint {
+  var bits = List.filled_by(256, at => at), next = print
+  rng.shuffle(edit bits)
+  for bit in bits[..count] { next = flipped(next, 1, first: bit) }
+  next
+}
+
+test "pictures that each just escape a flag can't take the threshold below 8, but a verdict can"
+    with scenarios {
+  with_server(() => {
+    site = add_site("astor")
+    var rng = random.new(1), print = print_of(1), threshold = 16
+    for round in 1..=100 {
+      print = stepped(print, threshold + 1, edit rng)
+      expect send(site, add_visit(site, round), "{round}", print).text_at("status") == "accepted"
+      if round > 1 { threshold = learned(site).int_at("items.0.threshold") }
+    }
+
+    expect learned(site).int_at("items.0.baseline") == 8 and threshold == 8
+
+    recompressed = send(site, add_visit(site, 101), "copy", stepped(print, 8, edit rng))
+    expect recompressed.text_at("status") == "under_review"
+    _ = give_verdict(site.boss, recompressed, "separate")
+    expect learned(site).int_at("items.0.baseline") == 8
+    expect learned(site).int_at("items.0.threshold") == 7
   })
 }
 
