@@ -52,7 +52,12 @@ pub fn Calibration.baseline(self) -> Threshold {
   (close * 2 / 3).clamp(min_threshold, max_radius)
 }
 
-pub fn Calibration.threshold(self) -> Threshold { refine(@baseline(), @verdicts) }
+pub fn Calibration.threshold(self) -> Threshold {
+  // Whatever the samples are, a recompressed copy is caught until a supervisor clears a close pair.
+  claim result >= 8 or any pair in @verdicts { pair.finding == :separate }
+
+  refine(@baseline(), @verdicts)
+}
 
 // Returns the highest threshold that the baseline and the verdicts' votes add up to.
 fn refine(baseline: Threshold, verdicts: [JudgedPair]) -> Threshold {

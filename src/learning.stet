@@ -11,6 +11,10 @@ const compared_photos = 1_000
 // Call this once for each photo, as it's accepted.
 pub fn learn_from_accepted(edit state: State, id: Str) {
   claim identical(state, State { ..old state, calibrations: state.calibrations })
+  claim every key: (Text, Text) {
+    (state.calibrations.row(key)?.verdicts else [])
+      == ((old state).calibrations.row(key)?.verdicts else [])
+  }
 
   (photo, print) = (state.photo(id), state.print(id))
   same_type = state.photos.all_with_key(it => it.accepted_of_type, photo.visit.type_key())

@@ -140,7 +140,7 @@ pub State is saved_state.Stored {
   keeps_members = true
 
   fn rules(before: State, after: State, edit tx: Tx) {
-    State { accounts, hotels, rooms, visits, photos, grids, index, calibrations: _, look_alikes } =
+    State { accounts, hotels, rooms, visits, photos, grids, index, calibrations, look_alikes } =
       after
 
     is_supervisor = tx.role >= supervisor_role
@@ -200,6 +200,14 @@ pub State is saved_state.Stored {
       only_by_verdict,
     )
     proved require kept_only_by_verdict
+
+    taught_by_supervisor = calibrations.all_changes(before.calibrations, (_, was, now) => {
+      is_supervisor or (now?.verdicts else []) == (was?.verdicts else [])
+    })
+
+    kept_taught_by_supervisor =
+      tx.keeps_rule("only a supervisor changes a room type's verdicts", taught_by_supervisor)
+    proved require kept_taught_by_supervisor
 
     // These never run, since they're about every row.
     if not tx.skips_proof {

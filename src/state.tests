@@ -1,6 +1,7 @@
 // These tests break each rule in `State.rules` on purpose. The routes never do, so nothing else
 // would notice if a rule were weakened or removed.
 import server/attachments
+import ./calibration { JudgedPair }
 import ./photo { Flag, Match, Verdict }
 import ./samples { double_room_visit, grid_with, print_of }
 
@@ -104,6 +105,14 @@ test "all that ever changes in a photo is one verdict, by a supervisor" {
   expect not may_put("sue", "waiting", flagged(distance: 0).with_verdict(rejection("sue")))
   expect not may_put("sue", "judged", flagged().with_verdict(rejection("sue")))
   expect not is_allowed("ann", state => state.add("new", flagged().with_verdict(rejection("sue"))))
+}
+
+test "only a supervisor changes a room type's verdicts" {
+  (user, may) = each(("sue", true), ("ann", false))
+  key = double_room_visit().type_key()
+  judged = Calibration { verdicts: [JudgedPair { distance: 8, finding: :separate }] }
+  expect is_allowed(user, state => state.calibrations.put(key, judged)) == may
+  expect is_allowed(user, state => state.calibrations.put(key, Calibration { samples: [20] }))
 }
 
 test "a hotel's index has none of the photos that are hidden from it" {
