@@ -3,9 +3,6 @@
 ## Open questions
 - **Should a retake share the fate of the picture that it looks like?** Here a different file within the threshold of its visit's picture is a retry, since a phone may recompress before it resends. It isn't kept, and the reply's `sha256` is the first file's. So a better shot can't replace a blurred or damaged one. And a retake that's sent while the first is waiting is answered `rejected` if that one is rejected, though no supervisor saw it, so the cleaner has to send a new file. The alternative is to keep and review retakes, which would flag some true retries.
 - **Is a new file that looks like its visit's rejected picture a retry?** Here it isn't, and it waits for a review of its own. As a retry, it would be rejected for its looks alone.
-- **Can the cleaners' app be trusted to make the grid?** The spec has the grid sent with the picture, and the service doesn't decode pictures, so it can't tell that the two agree. A file that was answered before is caught whatever its grid says. Someone who both alters the file and forges its grid isn't. They can also teach a room type a low threshold, for every cleaner: 72 forged uploads to two visits took one from 31 bits to 4, with no flag. The alternative is to make the grid on the server.
-- **Should the threshold fall below what recompression does?** Where rooms look very alike, it learns its way down to 4 bits, but recompression is taken to move a picture up to 8. Such copies then pass. A floor of 8 would catch them, and flag more honest pictures. All of these numbers were chosen with synthetic rooms, and none has been tried on real photographs.
-- **Who says what a visit is?** Here a supervisor schedules it. If cleaners named their own visits, they could call any reuse a retry.
 - **How should a hotel learn of a late picture?** Its list is in order of the visits' days, so a hotel that only asks `since` its latest day misses an earlier day's picture that's cleared or sent afterward. One that keeps asking for earlier days can see a picture appear after its `uploaded_at`, and guess that it was held. Listing and dating a hotel's pictures by when they were accepted would end both.
 
 ## Rules that must always hold
@@ -16,6 +13,7 @@
 5. A picture that's unusually close to another visit's, or to a rejected one, waits for a supervisor.
 6. A hotel gets the accepted pictures of its own rooms, and no others.
 7. A picture or a verdict that the service has acknowledged is never lost.
+8. A room type with no `separate` verdict never has a threshold below 8.
 
 ## Other rules
 - One server is for one agency, and every supervisor serves all of its hotels.

@@ -7,6 +7,10 @@ import ./photo { Finding }
 const min_threshold = 4
 pub type Threshold = Int where min_threshold <= it <= max_radius
 
+// Compressing a picture again moves its fingerprint about this far. Cleaners supply the samples, so
+// those alone never take the threshold below it.
+pub const recompression_distance = 8
+
 const starting_threshold = 16
 const min_samples = 20
 
@@ -49,7 +53,7 @@ fn Calibration.percentile(self, percent: Int) -> Distance? {
 // tenth, and a percentile isn't thrown by a few copies that got through.
 pub fn Calibration.baseline(self) -> Threshold {
   close = @percentile(10) else return starting_threshold
-  (close * 2 / 3).clamp(min_threshold, max_radius)
+  (close * 2 / 3).clamp(recompression_distance, max_radius)
 }
 
 pub fn Calibration.threshold(self) -> Threshold {

@@ -13,7 +13,7 @@ test "the threshold starts at 16, until there are 20 samples" {
 test "the threshold follows the closest tenth of the samples, within its limits" {
   spread = with_samples(List.filled_by(100, at => 119 - at))
   expect spread.threshold() == 20 and spread.typical_distance() == 70
-  expect with_samples(List.filled(20, 5)).threshold() == 4
+  expect with_samples(List.filled(20, 5)).threshold() == 8
   expect with_samples(List.filled(20, 256)).threshold() == 31
 }
 
@@ -28,8 +28,8 @@ test "a pair that every threshold flags is no sample" {
 
 test "the baseline comes from exactly the latest 200 samples" {
   // The 21st closest of 200 sets it, so it jumps when the first of these 21 is forgotten.
-  close = List.filled(21, 9)
-  expect with_samples(close + List.filled(179, 36)).threshold() == 6
+  close = List.filled(21, 15)
+  expect with_samples(close + List.filled(179, 36)).threshold() == 10
   expect with_samples(close + List.filled(180, 36)).threshold() == 24
   expect with_samples(List.filled(201, 36)).samples.size == 200
 }

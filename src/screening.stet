@@ -1,6 +1,7 @@
 // Compares an upload with the earlier photos, to tell a retry and a possible reuse from a fresh
 // picture.
 import server/attachments
+import ./calibration { recompression_distance }
 import ./distance_index { Radius }
 import ./fingerprint { distance, Fingerprint, Grid }
 import ./photo { Flag, Match, Photo }
@@ -14,10 +15,6 @@ pub data Upload {
   grid: Grid,
   print: Fingerprint,
 }
-
-// A phone may compress a picture again before it retries, which moves the fingerprint about this
-// far.
-const recompression_distance = 8
 
 // A covered lens matches every other covered lens, so a flag can't list all of its matches.
 const max_listed_matches = 10
