@@ -47,6 +47,14 @@ pub fn submit(edit state: State, edit tx: Tx, upload: Upload) -> Outcome {
     }
   }
 
+  // Any other file is answered with a photo of itself, so it can't get another file's verdict.
+  claim if succeeds
+      and not (old state).has_answered(upload.visit_id, upload.file.sha256, result.photo_id()) {
+    state.photos.row(result.photo_id()) is some(own)
+      and identical(own.file, upload.file)
+      and own.status() != :rejected
+  }
+
   // A retry changes no photo, so it can't raise a flag.
   claim every id: Text {
     if is_retry_of(old state, upload, learned, id) {

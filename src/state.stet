@@ -135,6 +135,19 @@ spec fn State.remembers_answers_of(self, before: State) -> Bool {
   }
 }
 
+// Whether each file that's newly answered is kept as a photo of its own, which isn't rejected.
+spec fn State.keeps_files_sent_since(self, before: State) -> Bool {
+  every visit_id: Text {
+    every sha256: Text {
+      every id: Text {
+        if @has_answered(visit_id, sha256, id) and not before.has_answered(visit_id, sha256, id) {
+          @photos.row(id) is some(own) and own.file.sha256 == sha256 and own.status() != :rejected
+        }
+      }
+    }
+  }
+}
+
 pub State is saved_state.Stored {
   keeps_files = true
   keeps_members = true
@@ -212,6 +225,7 @@ pub State is saved_state.Stored {
     // These never run, since they're about every row.
     if not tx.skips_proof {
       proved require after.remembers_answers_of(before)
+      proved require after.keeps_files_sent_since(before)
       proved require every id: Text {
         if before.photos.row(id) is none and photos.row(id) is not none {
           was_screened(before, after, id)
