@@ -90,7 +90,7 @@ pub fn photo(state: State, viewer: Viewer, id: Str) -> Photo {
   found
 }
 
-// A hotel isn't told that a picture was ever in doubt.
+// A hotel isn't told that a picture was ever in doubt, or that it's a retake.
 pub fn Viewer.may_see_flags(self) -> Bool { self is not :hotel(_) }
 
 pub fn flag(state: State, viewer: Viewer, id: Str) -> Flag {

@@ -41,7 +41,8 @@ test "a hotel can't tell that a picture is waiting, or was rejected" with scenar
       hidden = worlds.secretly(owner: site.cleaner, outsiders: [site.desk], () => {
         rejected = send(site, visit, "rejected {turn}", print_of(20 + turn))
         expect give_verdict(site.boss, rejected, "reused").text_at("status") == "rejected"
-        send(site, visit, "waiting {turn}", print_of(20 + turn))
+        _ = send(site, visit, "waiting {turn}", flipped(print_of(20 + turn), 1))
+        send(site, visit, "retake {turn}", flipped(print_of(20 + turn), 2))
       })
 
       expect hidden.status() == 201 and hidden.text_at("status") == "under_review"
@@ -62,6 +63,24 @@ test "a hotel can't tell that an accepted picture was once flagged" with scenari
       outsiders: [site.desk],
       () => give_verdict(site.boss, send(site, visit, "b", flipped(print_of(1), 16)), "separate"),
       () => send(site, visit, "b", flipped(print_of(1), 17)),
+    )
+
+    page_through(edit worlds, site, visit)
+  })
+}
+
+test "a hotel can't tell that a picture is a retake, or that it waited as one" with scenarios {
+  set_time_limit(5m)
+  two_worlds.run(with_server, worlds => {
+    site = add_site("astor")
+    _ = send(site, add_visit(site, 1), "original", print_of(1))
+    visit = add_visit(site, 2)
+    _ = send(site, visit, "flagged", print_of(1))
+    _ = worlds.secretly_either(
+      owner: site.cleaner,
+      outsiders: [site.desk],
+      () => give_verdict(site.boss, send(site, visit, "b", print_of(1)), "separate"),
+      () => send(site, visit, "b", print_of(2)),
     )
 
     page_through(edit worlds, site, visit)

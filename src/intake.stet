@@ -4,15 +4,12 @@ import server/saved_state { Tx }
 import ./fingerprint { Fingerprint }
 import ./learning
 import ./photo { Photo }
-import ./screening { is_fresh, is_retry_of, is_true_flag, Upload, was_screened }
+import ./screening { is_fresh, is_new_file, is_retry, is_true_flag, Upload, was_screened }
 import ./state { State }
 
 // Together these stay within the store's quota of 1 GiB for each owner of files, which is a visit.
 pub const max_picture_bytes = 20 << 20
 pub const max_photos_per_visit = 50
-
-// Each look-alike's hash is kept for good, so without this one cleaner could fill the store.
-const max_look_alikes_per_visit = 1_000
 
 // The id of the new photo, or of the one that was sent again.
 pub type Outcome = added(Text) | retry(Text)
@@ -30,7 +27,6 @@ pub fn submit(edit state: State, edit tx: Tx, upload: Upload) -> Outcome {
 
   spec learned = (old state).calibration(upload.visit).threshold()
   spec photo_count = (old state).photos.count_by(it => it.visit, upload.visit_id)
-  spec look_alike_count = (old state).look_alikes.count_under(upload.visit_id)
 
   // Whatever the answer is, it's remembered, and `State.rules` proves that it's never forgotten.
   claim if succeeds {
@@ -47,39 +43,22 @@ pub fn submit(edit state: State, edit tx: Tx, upload: Upload) -> Outcome {
     }
   }
 
-  // Any other file is answered with a photo of itself, so it can't get another file's verdict.
-  claim if succeeds
-      and not (old state).has_answered(upload.visit_id, upload.file.sha256, result.photo_id()) {
-    state.photos.row(result.photo_id()) is some(own)
-      and identical(own.file, upload.file)
-      and own.status() != :rejected
-  }
+  // Any other file is added, so it can't get another file's verdict.
+  claim if succeeds and result is :retry(_) { is_retry(old state, upload) }
 
-  // A retry changes no photo, so it can't raise a flag.
-  claim every id: Text {
-    if is_retry_of(old state, upload, learned, id) {
-      identical(state, State { ..old state, look_alikes: state.look_alikes })
-        and if succeeds { result is :retry(_) } else { look_alike_count >= 1_000 }
-    }
-  }
-
-  claim if succeeds and result is :retry(id) { is_retry_of(old state, upload, learned, id) }
-
-  // Whatever has been learned, a near-exact copy never reaches a hotel without a review.
+  // Whatever has been learned, a file that's been sent before never reaches a hotel without a
+  // review. Nor does a near-exact copy, unless it's a retake.
   claim if succeeds
       and result is :added(id)
       and state.photos.row(id) is some(new)
-      and new.flag is none {
-    is_fresh(old state, upload, 4)
+      and new.status() != :under_review {
+    new.status() == :accepted
+      and is_new_file(old state, upload)
+      and (new.retake is not none or is_fresh(old state, upload, 4))
   }
 
-  // Only a visit's limits refuse an upload, and looking like another visit's picture never does.
-  claim if fails {
-    identical(state, old state)
-      and (photo_count >= 50
-        or (look_alike_count >= 1_000
-          and any id: Text { is_retry_of(old state, upload, learned, id) }))
-  }
+  // Only a visit's limit refuses an upload, and looking like another picture never does.
+  claim if fails { identical(state, old state) and photo_count >= 50 }
 
   // A new photo is the upload's own, and it replaces none.
   claim if succeeds and result is :added(id) {
@@ -95,10 +74,13 @@ pub fn submit(edit state: State, edit tx: Tx, upload: Upload) -> Outcome {
       and state.index.prints.row(id) == upload.print
   }
 
-  claim if succeeds and result is :added(id) {
-    state.photos.row(id) is some(new) and match new.flag {
-      some(flag) => new.status() == :under_review and is_true_flag(old state, upload, learned, flag)
-      none => new.status() == :accepted and is_fresh(old state, upload, learned)
+  claim if succeeds and result is :added(id) and state.photos.row(id) is some(new) {
+    match (new.retake, new.flag) {
+      (some(retake), _) => (old state).photos.row(retake.original_id)?.status() == new.status()
+        and identical(state.calibrations, (old state).calibrations)
+      (none, some(flag)) =>
+        new.status() == :under_review and is_true_flag(old state, upload, learned, flag)
+      (none, none) => new.status() == :accepted and is_fresh(old state, upload, learned)
     }
   }
 
@@ -106,26 +88,20 @@ pub fn submit(edit state: State, edit tx: Tx, upload: Upload) -> Outcome {
 
   if screening.earlier_answer(state, upload) is some(id) { return :retry(id) }
 
-  threshold = state.calibration(upload.visit).threshold()
-  if screening.look_alike(state, upload, threshold) is some(id) {
-    if state.look_alikes.count_under(upload.visit_id) >= max_look_alikes_per_visit {
-      fail error.conflict("this visit has too many retries", code: "too_many_retries")
-    }
-
-    state.look_alikes.insert((upload.visit_id, upload.file.sha256), id)
-    return :retry(id)
-  }
-
   if state.photos.count_by(it => it.visit, upload.visit_id) >= max_photos_per_visit {
     fail error.conflict("this visit has too many pictures", code: "too_many_photos")
   }
 
+  threshold = state.calibration(upload.visit).threshold()
+  retake = screening.retake_for(state, upload, threshold)
+  flag = if retake is none { screening.flag_for(state, upload, threshold) } else { none }
+
   id = tx.new_id()
-  flag = screening.flag_for(state, upload, threshold)
   Upload { visit_id, visit, file, media_type, grid, print } = upload
-  state.photos.insert(id, Photo { visit_id, visit, uploaded_at: tx.now, file, media_type, flag })
+  photo = Photo { visit_id, visit, uploaded_at: tx.now, file, media_type, flag, retake }
+  state.photos.insert(id, photo)
   state.grids.insert(id, grid)
   state.index.insert(id, print)
-  if flag is none { learning.learn_from_accepted(edit state, id) }
+  if flag is none and retake is none { learning.learn_from_accepted(edit state, id) }
   :added(id)
 }

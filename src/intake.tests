@@ -1,27 +1,54 @@
-import error
-import server/saved_state
-import ./samples { double_room_visit, print_of, upload_of }
+import server/saved_state { Tx }
+import ./calibration { Calibration, JudgedPair }
+import ./photo { Verdict }
+import ./photo_views { evidence_view }
+import ./samples { double_room_visit, flipped, print_of, upload_of }
 
-test "a visit refuses its 1,001st look-alike, and still answers the files that it knows" {
+fn State.add(edit self, edit tx: Tx, upload: Upload) -> Text {
+  :added(id) = submit(edit self, edit tx, upload) else panic("the file is new to its visit")
+  id
+}
+
+test "a look-alike that an earlier release answered keeps its answer, and counts as sent" {
+  print = each(flipped(print_of(1), 3), print_of(2))
   var state = State {}, tx = saved_state.fake_tx("ann", Moment.epoch())
-  for visit_id in ["visit", "visit 2"] { state.visits.insert(visit_id, double_room_visit()) }
-  :added(first) = submit(edit state, edit tx, upload_of("visit", "first", print_of(1)))
-    else panic("the first file is new")
-  for number in 1..=1_000 {
-    expect submit(edit state, edit tx, upload_of("visit", "{number}", print_of(1))) == :retry(first)
-  }
+  first = state.add(edit tx, upload_of("visit", "first", print_of(1)))
+  smaller = upload_of("visit", "smaller", print)
+  state.look_alikes.insert(("visit", smaller.file.sha256), first)
+  expect submit(edit state, edit tx, smaller) == :retry(first)
 
-  expect submit(edit state, edit tx, upload_of("visit", "1001", print_of(1))) fails error.Error {
-    status: 409,
-    ..,
-  }
+  // It isn't a retake of another visit's picture, however close it is.
+  _ = state.add(edit tx, upload_of("other", "close", print))
+  reused = state.add(edit tx, upload_of("other", "smaller", print))
+  flag = state.photo(reused).flag else panic("it's flagged")
+  [found] = evidence_view(state, reused, flag).matches else panic("there's one match")
+  expect found.photo == first and found.same_file and found.as_retry
+}
 
-  for content in ["first", "1", "1000"] {
-    expect submit(edit state, edit tx, upload_of("visit", content, print_of(1))) == :retry(first)
-  }
+test "a retake may be 8 bits away, however low the threshold is" {
+  (bits, is_retake) = each((8, true), (9, false))
+  var state = State {}, tx = saved_state.fake_tx("ann", Moment.epoch())
+  low = Calibration { verdicts: List.filled(50, JudgedPair { distance: 5, finding: :separate }) }
+  expect low.threshold() == 4
+  state.calibrations.put(double_room_visit().type_key(), low)
 
-  // The limit stops neither a fresh picture nor another visit's look-alike.
-  expect submit(edit state, edit tx, upload_of("visit", "bathroom", print_of(2))) is :added(_)
-  expect submit(edit state, edit tx, upload_of("visit 2", "a", print_of(3))) is :added(_)
-  expect submit(edit state, edit tx, upload_of("visit 2", "b", print_of(3))) is :retry(_)
+  _ = state.add(edit tx, upload_of("visit", "first", print_of(1)))
+  second = state.add(edit tx, upload_of("visit", "second", flipped(print_of(1), bits)))
+  expect (state.photo(second).retake is not none) == is_retake
+}
+
+test "of two pictures that are equally close, the earlier decides whether a file is a retake" {
+  rejected_at = each(0, 1)
+  var state = State {}, tx = saved_state.fake_tx("ann", Moment.epoch())
+  _ = state.add(edit tx, upload_of("other", "original", print_of(1)))
+  ids = List.filled_by(2, at => {
+    state.add(edit tx, upload_of("visit", "{at}", flipped(print_of(1), 2 * at)))
+  })
+
+  verdict = Verdict { finding: :reused, note: "", supervisor: "sue", given_at: Moment.epoch() }
+  state.photos.put(ids[rejected_at], state.photo(ids[rejected_at]).with_verdict(verdict))
+  id = state.add(edit tx, upload_of("visit", "between", flipped(print_of(1), 1)))
+  between = state.photo(id)
+  expect between.status() == :under_review
+  expect between.retake?.original_id == if rejected_at == 0 { none } else { some(copy ids[0]) }
 }

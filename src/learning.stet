@@ -8,7 +8,7 @@ import ./state { State }
 // sample comes from comparing with this many of the room type's latest photos.
 const compared_photos = 1_000
 
-// Call this once for each photo, as it's accepted.
+// Call this once for each photo but a retake, as it's accepted.
 pub fn learn_from_accepted(edit state: State, id: Str) {
   claim identical(state, State { ..old state, calibrations: state.calibrations })
   claim every key: (Text, Text) {

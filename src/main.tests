@@ -25,7 +25,7 @@ test "whatever fails, an acknowledged picture is kept, and its retry isn't flagg
   })
 }
 
-test "whatever fails, a look-alike that was answered stays a retry" with scenarios {
+test "whatever fails, a retake is kept once, and is a retry from then on" with scenarios {
   set_time_limit(5m)
   with_server(() => {
     site = add_site("astor")
@@ -35,12 +35,14 @@ test "whatever fails, a look-alike that was answered stays a retry" with scenari
     replies = simulate(() => tasks.map_index(2, _ => send(site, visit, "smaller", print_of(1))))
 
     // With this grid, the file would be flagged if it had been forgotten.
-    if replies.any(reply => reply.end is :status(200)) {
-      expect send(site, visit, "smaller", print_of(2)).body == first.body
+    for reply in replies {
+      if reply.end is :status(200 | 201) {
+        expect send(site, visit, "smaller", print_of(2)).body == reply.body
+      }
     }
 
-    expect send(site, visit, "smaller", print_of(1)).body == first.body
-    expect site.boss.get("/visits/{visit}/photos").int_at("items.size") == 1
+    expect send(site, visit, "smaller", print_of(1)).text_at("retake_of") == first.text_at("id")
+    expect site.boss.get("/visits/{visit}/photos").int_at("items.size") == 2
   })
 }
 

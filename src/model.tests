@@ -1,13 +1,14 @@
 // Compares the server with a plain list of pictures. The model takes each threshold from the
 // server, and shares no code with it.
+import json { Json }
 import server/scenarios { TestClient }
 import ./samples { flipped, print_of }
 import ./scenes { add_site, add_visit, jpeg, send, Site, with_server }
 
-// There are few of each, so that they often repeat. Even visits are at one hotel, and odd at
-// another.
+// There are few of each, so that they often repeat, but enough files for some to be retakes. Even
+// visits are at one hotel, and odd at another.
 type VisitNumber = Int where 0 <= it < 4
-type FileNumber = Int where 0 <= it < 6
+type FileNumber = Int where 0 <= it < 16
 
 // Fingerprints lie on a line, so the distance between two is the difference of their positions.
 table Spot | position: Int {
@@ -23,16 +24,18 @@ table Spot | position: Int {
 data Sending { visit: VisitNumber, file: FileNumber, spot: Spot }
 type Step = send(Sending) | clear_oldest | reject_oldest | lose_power
 
-// `status` and `evidence` are in the server's words.
-data Picture { id: Text, sent: Sending, status: Text, evidence: Evidence? }
-data Evidence { threshold: Int, match_count: Int, matches: List<(Text, Int)> }
-
-data Model {
-  sites: List<Site>,
-  visits: List<Text>,
-  pictures: List<Picture> = [],
-  answers: List<(Sending, Text)> = [],
+// `status`, `link` and `evidence` are in the server's words. A retake has only a link to evidence.
+data Picture {
+  id: Text,
+  sent: Sending,
+  status: Text,
+  retake_of: Text? = none,
+  link: Text? = none,
+  evidence: Evidence? = none,
 }
+
+data Evidence { threshold: Int, match_count: Int, matches: List<(Text, Int)> }
+data Model { sites: List<Site>, visits: List<Text>, pictures: List<Picture> = [] }
 
 fn Sending.distance_to(self, other: Sending) -> Int { (@spot.position - other.spot.position).abs() }
 
@@ -41,45 +44,54 @@ fn threshold_at(site: Site) -> Int {
   if learned.int_at("items.size") == 0 { 16 } else { learned.int_at("items.0.threshold") }
 }
 
-fn Model.retried_id(self, sent: Sending, threshold: Int) -> Text? {
-  for (earlier, id) in @answers {
-    if earlier.visit == sent.visit and earlier.file == sent.file { return id }
-  }
-
-  own = @pictures.filter(it => it.sent.visit == sent.visit and it.status != "rejected")
+fn Model.retaken_picture(self, sent: Sending, threshold: Int) -> Picture? {
+  if @pictures.any(it => it.sent.file == sent.file) { return none }
+  own = @pictures.filter(it => it.sent.visit == sent.visit)
   closest = try own.min_by(it => it.sent.distance_to(sent))
-  if closest.sent.distance_to(sent) <= max(threshold, 8) { closest.id } else { none }
-}
-
-fn Model.has_answered(self, file: FileNumber, picture: Picture) -> Bool {
-  @answers.any(((earlier, id)) => earlier.file == file and id == picture.id)
+  is_close = closest.sent.distance_to(sent) <= max(threshold, 8)
+  if is_close and closest.status != "rejected" { closest } else { none }
 }
 
 fn Model.evidence_against(self, sent: Sending, threshold: Int) -> Evidence? {
   matches = @pictures
     .filter(it => it.sent.visit != sent.visit or it.status == "rejected")
-    .filter(it => @has_answered(sent.file, it) or it.sent.distance_to(sent) <= threshold)
-    .sorted_by(it => (not @has_answered(sent.file, it), it.sent.distance_to(sent)))
+    .filter(it => it.sent.file == sent.file or it.sent.distance_to(sent) <= threshold)
+    .sorted_by(it => (it.sent.file != sent.file, it.sent.distance_to(sent)))
     .map(it => (copy it.id, it.sent.distance_to(sent)))
   if matches.is_empty() { return none }
   Evidence { threshold, match_count: matches.size, matches: matches.first_items(10) }
+}
+
+fn Model.new_picture(self, id: Str, sent: Sending, threshold: Int) -> Picture {
+  if @retaken_picture(sent, threshold) is some(original) {
+    link = if original.status == "accepted" { none } else { original.link }
+    return Picture { id, sent, status: original.status, retake_of: original.id, link }
+  }
+
+  evidence = @evidence_against(sent, threshold) else return Picture { id, sent, status: "accepted" }
+  Picture { id, sent, status: "under_review", link: "/photos/{id}/evidence", evidence }
+}
+
+data Shown is Json { id: Text, status: Text, retake_of: Text?, evidence: Text? }
+
+fn Picture.shown(self) -> Shown {
+  Shown { id: @id, status: @status, retake_of: @retake_of, evidence: @link }
 }
 
 fn Model.send(edit self, sent: Sending) {
   site = @sites[sent.visit % 2]
   threshold = threshold_at(site)
   reply = send(site, @visits[sent.visit], "{sent.file}", flipped(print_of(1), sent.spot.position))
-  id = reply.text_at("id")
-  if @retried_id(sent, threshold) is some(first) {
-    expect reply.status() == 200 and id == first
-  } else {
-    evidence = @evidence_against(sent, threshold)
-    status = if evidence is none { "accepted" } else { "under_review" }
-    expect reply.status() == 201 and reply.text_at("status") == status
-    @pictures.push(Picture { id, sent, status, evidence })
+  shown = json.decode<Shown>(reply.body)
+  if @pictures.first_where(it => it.sent.visit == sent.visit and it.sent.file == sent.file)
+      is some(first) {
+    expect reply.status() == 200 and shown == first.shown()
+    return
   }
 
-  @answers.push((sent, id))
+  new = @new_picture(shown.id, sent, threshold)
+  expect reply.status() == 201 and shown == new.shown()
+  @pictures.push(new)
 }
 
 fn Model.judge_oldest(edit self, finding: Str, status: Str) {
@@ -155,7 +167,7 @@ test "the server agrees with a plain list of pictures" (turns: [(Sending, Step);
       }
     }
 
-    for (sent, _) in copy model.answers { model.send(sent) }
+    for picture in copy model.pictures { model.send(picture.sent) }
     model.check_lists()
     for picture in model.pictures { model.check_picture(picture) }
   })

@@ -12,7 +12,13 @@ pub data Photo {
   file: attachments.File,
   media_type: Text,
   flag: Flag?,
-}
+  retake: Retake? = none,
+} where flag is none or retake is none
+
+// Marks another shot of the photo `original_id`, which is from the same visit. If that was waiting,
+// so does the retake, on the evidence of the photo `flagged_id`, until it has a verdict of its own.
+pub data Retake { original_id: Text, flagged_id: Text?, verdict: Verdict? = none }
+  where verdict is none or flagged_id is not none
 
 // Why a photo was held for review. It lists the closest matches, and counts them all.
 pub data Flag {
@@ -35,13 +41,25 @@ pub data Verdict { finding: Finding, note: Note, supervisor: Text, given_at: Mom
 
 pub type Status = accepted | under_review | rejected
 
+// Whether it has had to wait for a verdict, which it may have by now.
+pub fn Photo.was_held(self) -> Bool { @flag is not none or @retake?.flagged_id is not none }
+
+// Returns the id of the photo whose flag held this one, given this one's own.
+pub fn Photo.flagged_id(self, own_id: Str) -> Text? {
+  if @flag is not none { own_id } else { @retake?.flagged_id }
+}
+
+pub fn Photo.verdict(self) -> Verdict? { @flag?.verdict else @retake?.verdict }
+
 // A status isn't stored, so there's no way to reject a photo but a verdict.
 pub fn Photo.status(self) -> Status {
-  claim (result == :rejected) == (@flag?.verdict?.finding == :reused)
-  claim (result == :accepted) == (@flag is none or @flag?.verdict?.finding == :separate)
+  spec findings = [@flag?.verdict?.finding, @retake?.verdict?.finding]
+  claim (result == :rejected) == findings.has(:reused)
+  claim (result == :accepted)
+    == ((@flag is none and @retake?.flagged_id is none) or findings.has(:separate))
 
-  flag = @flag else return :accepted
-  verdict = flag.verdict else return :under_review
+  if not @was_held() { return :accepted }
+  verdict = @verdict() else return :under_review
   match verdict.finding {
     :separate => :accepted
     :reused => :rejected
@@ -49,12 +67,15 @@ pub fn Photo.status(self) -> Status {
 }
 
 pub fn Photo.with_verdict(self, verdict: Verdict) -> Photo {
-  // The rules and the code both call this, so only this claim would notice a change to the
+  // The rules and the code both call this, so only these claims would notice a change to the
   // evidence.
-  claim result.flag is some(judged)
-    and judged.verdict == verdict
-    and Photo { ..result, flag: Flag { ..judged, verdict: @flag?.verdict } } == self
+  claim result.verdict() == verdict
+  claim Photo { ..result, flag: @flag, retake: @retake } == self
+  claim result.flag.map(judged => Flag { ..judged, verdict: @flag?.verdict }) == @flag
+  claim result.retake.map(judged => Retake { ..judged, verdict: none })
+    == @retake.map(waiting => Retake { ..waiting, verdict: none })
 
-  flag = @flag else panic("only a flagged photo gets a verdict")
-  Photo { ..self, flag: Flag { ..flag, verdict } }
+  if @flag is some(flag) { return Photo { ..self, flag: Flag { ..flag, verdict } } }
+  retake = @retake else panic("only a photo that was held gets a verdict")
+  Photo { ..self, retake: Retake { ..retake, verdict } }
 }

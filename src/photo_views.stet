@@ -18,11 +18,13 @@ pub data PhotoView is Json {
   size: Int,
   sha256: Text,
   picture: Text,
-  evidence: Text?,
+  evidence: Text? = none,
+  retake_of: Text? = none,
+  verdict: Verdict? = none,  // a retake's own, since its evidence shows another photo's
 }
 
 pub fn photo_view(viewer: Viewer, id: Str, photo: Photo) -> PhotoView {
-  PhotoView {
+  view = PhotoView {
     id,
     status: photo.status(),
     visit: photo.visit_id,
@@ -34,11 +36,14 @@ pub fn photo_view(viewer: Viewer, id: Str, photo: Photo) -> PhotoView {
     size: photo.file.blob.size,
     sha256: photo.file.sha256,
     picture: "/photos/{id}/picture",
-    evidence: if photo.flag is not none and viewer.may_see_flags() {
-      "/photos/{id}/evidence"
-    } else {
-      none
-    },
+  }
+
+  if not viewer.may_see_flags() { return view }
+  PhotoView {
+    ..view,
+    evidence: photo.flagged_id(id).map(flagged_id => "/photos/{flagged_id}/evidence"),
+    retake_of: photo.retake?.original_id,
+    verdict: photo.retake?.verdict,
   }
 }
 

@@ -114,7 +114,12 @@ fn page_of_wanted(state: State, viewer: Viewer, wanted: Wanted) -> Listing<Photo
 spec fn is_fit_to_list(state: State, viewer: Viewer, item: PhotoView) -> Bool {
   state.photos.row(item.id) is some(photo)
     and is_viewers_own(viewer, photo.visit)
-    and (viewer is not :hotel(_) or (photo.status() == :accepted and item.evidence is none))
+    and if viewer is :hotel(_) {
+      photo.status() == :accepted
+        and item.evidence is none
+        and item.retake_of is none
+        and item.verdict is none
+    }
 }
 
 spec fn is_viewers_own(viewer: Viewer, visit: Visit) -> Bool {

@@ -1,5 +1,5 @@
 // Proves that looking up a photo tells a hotel nothing about any picture but its own accepted ones,
-// nor about a flag. Nothing calls this code.
+// nor about a flag or a retake. Nothing calls this code.
 import error
 import server/attachments
 import ./access { Viewer }
@@ -32,8 +32,11 @@ fn answer_or_refusal(state: State, hotel: Str, lookup: Lookup) -> Answer {
 // change the rule along with the code.
 spec fn known_to(hotel: Text, row: Photo?) -> Photo? {
   photo = try row
-  is_accepted = photo.flag is none or photo.flag?.verdict?.finding == :separate
-  if photo.visit.hotel == hotel and is_accepted { Photo { ..photo, flag: none } } else { none }
+  is_accepted = (photo.flag is none and photo.retake?.flagged_id is none)
+    or photo.flag?.verdict?.finding == :separate
+    or photo.retake?.verdict?.finding == :separate
+  if photo.visit.hotel != hotel or not is_accepted { return none }
+  Photo { ..photo, flag: none, retake: none }
 }
 
 // Adding, changing or removing a photo makes no difference to any answer or refusal, unless it

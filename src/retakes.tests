@@ -1,4 +1,5 @@
 // Another shot of a room that its visit already has a picture of.
+import tasks
 import server/scenarios
 import ./samples { flipped, print_of }
 import ./scenes { add_site, add_visit, give_verdict, jpeg, send, with_server }
@@ -19,12 +20,99 @@ test "a waiting picture's retake is kept, and takes a verdict of its own" with s
     expect d.text_at("evidence") == c.text_at("evidence")
 
     expect site.desk.get(d.text_at("picture")).status() == 404
-    expect give_verdict(site.boss, d, "separate").text_at("status") == "accepted"
+    expect give_verdict(site.boss, d, "separate", "A new crease").text_at("status") == "accepted"
+    expect give_verdict(site.boss, d, "reused").text_at("error") == "already_judged"
+    expect site.cleaner.get("/photos/{d.text_at("id")}").text_at("verdict.note") == "A new crease"
     expect site.desk.get(d.text_at("picture")).bytes() == jpeg("d")
     expect site.desk.get(c.text_at("picture")).status() == 404
 
     learned = site.boss.get("/hotels/{site.hotel}/thresholds")
     expect learned.int_at("items.0.samples") == 0 and learned.int_at("items.0.verdicts") == 1
     expect learned.int_at("items.0.threshold") == 16
+  })
+}
+
+test "an accepted picture's retake is kept and accepted, and gives no sample" with scenarios {
+  with_server(() => {
+    site = add_site("astor")
+    _ = send(site, add_visit(site, 1), "z", print_of(2))
+    visit = add_visit(site, 2)
+    a = send(site, visit, "a", print_of(1))
+    b = send(site, visit, "b", flipped(print_of(1), 6))
+    expect b.status() == 201 and b.text_at("status") == "accepted"
+    expect b.text_at("id") != a.text_at("id") and b.text_at("sha256") != a.text_at("sha256")
+    expect b.text_at("retake_of") == a.text_at("id")
+
+    expect site.desk.get(a.text_at("picture")).bytes() == jpeg("a")
+    expect site.desk.get(b.text_at("picture")).bytes() == jpeg("b")
+    path = "/photos/{b.text_at("id")}"
+    expect site.boss.get(path).body == b.body and not site.desk.get(path).contains("retake_of")
+
+    for print in [flipped(print_of(1), 6), print_of(1), print_of(2)] {
+      again = send(site, visit, "b", print)
+      expect again.status() == 200 and again.body == b.body
+    }
+
+    expect give_verdict(site.boss, b, "reused").text_at("error") == "not_flagged"
+    expect site.boss.get("/hotels/{site.hotel}/thresholds").int_at("items.0.samples") == 1
+  })
+}
+
+test "a retake may be close to another visit's picture, but can't be that very file"
+    with scenarios {
+  with_server(() => {
+    site = add_site("astor")
+    visit = add_visit(site, 1)
+    a = send(site, visit, "a", print_of(1))
+    c = send(site, add_visit(site, 2), "c", flipped(print_of(1), 2))
+    expect c.text_at("status") == "under_review"
+
+    b = send(site, visit, "b", flipped(print_of(1), 3))
+    expect b.text_at("status") == "accepted" and b.text_at("retake_of") == a.text_at("id")
+    expect not b.contains("evidence")
+
+    reused = send(site, visit, "c", flipped(print_of(1), 2))
+    expect reused.status() == 201 and reused.text_at("status") == "under_review"
+    expect not reused.contains("retake_of")
+    evidence = site.cleaner.get(reused.text_at("evidence"))
+    expect evidence.int_at("match_count") == 1
+    expect evidence.text_at("matches.0.photo") == c.text_at("id")
+    expect evidence.json_at("matches.0.same_file") == "true"
+  })
+}
+
+test "retakes count toward a visit's 50, and each can still be sent again" with scenarios {
+  with_server(() => {
+    site = add_site("astor")
+    visit = add_visit(site, 1)
+    sent = List.filled_by(50, at => send(site, visit, "{at}", print_of(1)))
+    expect sent.all(reply => reply.status() == 201 and reply.text_at("status") == "accepted")
+
+    refused = send(site, visit, "50", print_of(1))
+    expect refused.status() == 409 and refused.text_at("error") == "too_many_photos"
+    for at, first in sent {
+      again = send(site, visit, "{at}", print_of(1))
+      expect again.status() == 200 and again.body == first.body
+    }
+  })
+}
+
+test "a shot that arrives along with its picture's rejection waits for its own verdict"
+    with scenarios {
+  with_server(() => {
+    site = add_site("astor")
+    _ = send(site, add_visit(site, 1), "a", print_of(1))
+    visit = add_visit(site, 2)
+    flagged = send(site, visit, "b", print_of(1))
+    replies = simulate(only: [], () => tasks.map_index(2, i => {
+      if i == 0 {
+        give_verdict(site.boss, flagged, "reused")
+      } else {
+        send(site, visit, "c", print_of(1))
+      }
+    }))
+
+    expect replies[0].text_at("status") == "rejected" and replies[1].status() == 201
+    expect send(site, visit, "c", print_of(1)).text_at("status") == "under_review"
   })
 }

@@ -50,17 +50,24 @@ fn put_verdict(caller: Staff<Text>, request: Request, id: Str, new: NewVerdict) 
 fn judge(edit state: State, tx: Tx, id: Str, new: NewVerdict) {
   claim succeeds
     == (tx.role >= supervisor_role
-      and (old state).photos.row(id)?.flag is some(raised)
-      and (raised.verdict is none or raised.verdict?.finding == new.finding))
+      and (old state).photos.row(id) is some(sent)
+      and (sent.status() == :under_review or sent.verdict()?.finding == new.finding))
   claim if succeeds {
     state.photos.differs_only_at((old state).photos, id)
       and state.photos.row(id) is some(judged)
       and judged.status() == if new.finding == :reused { :rejected } else { :accepted }
   }
 
+  claim if (old state).photos.row(id)?.retake is not none {
+    identical(state.calibrations, (old state).calibrations)
+  }
+
   photo = access.photo_to_judge(state, tx, id)
-  flag = photo.flag else fail error.conflict("this picture wasn't flagged", code: "not_flagged")
-  if flag.verdict is some(first) {
+  if not photo.was_held() {
+    fail error.conflict("this picture wasn't flagged", code: "not_flagged")
+  }
+
+  if photo.verdict() is some(first) {
     if first.finding == new.finding { return }
     fail error.conflict("this picture already has the opposite verdict", code: "already_judged")
   }
@@ -73,5 +80,7 @@ fn judge(edit state: State, tx: Tx, id: Str, new: NewVerdict) {
   }
 
   state.photos.put(id, photo.with_verdict(verdict))
-  learning.learn_from_verdict(edit state, id, flag, new.finding)
+  if photo.flag is some(flag) {
+    learning.learn_from_verdict(edit state, id, flag, new.finding)
+  }
 }

@@ -1,10 +1,10 @@
-// Compares an upload with the earlier photos, to tell a retry and a possible reuse from a fresh
-// picture.
+// Compares an upload with the earlier photos, to tell a retry, a retake and a possible reuse from a
+// fresh picture.
 import server/attachments
 import ./calibration { recompression_distance }
 import ./distance_index { Radius }
 import ./fingerprint { distance, Fingerprint, Grid }
-import ./photo { Flag, Match, Photo }
+import ./photo { Flag, Match, Photo, Retake }
 import ./state { State, Visit }
 
 pub data Upload {
@@ -19,17 +19,45 @@ pub data Upload {
 // A covered lens matches every other covered lens, so a flag can't list all of its matches.
 const max_listed_matches = 10
 
-// Whether the upload is the photo `id`, sent again for the same visit.
-pub spec fn is_retry_of(state: State, upload: Upload, threshold: Int, id: Text) -> Bool {
-  state.has_answered(upload.visit_id, upload.file.sha256, id)
-    or is_look_alike_of(state, upload, threshold, id)
+pub spec fn is_retry(state: State, upload: Upload) -> Bool {
+  any id: Text { state.has_answered(upload.visit_id, upload.file.sha256, id) }
 }
 
-spec fn is_look_alike_of(state: State, upload: Upload, threshold: Int, id: Text) -> Bool {
-  state.photos.row(id) is some(earlier)
-    and earlier.visit_id == upload.visit_id
-    and earlier.status() != :rejected
+// Whether no visit has been sent the upload's file.
+pub spec fn is_new_file(state: State, upload: Upload) -> Bool {
+  every id: Text { not is_same_file(state, upload, id) }
+}
+
+spec fn is_retake_of(state: State, upload: Upload, threshold: Int, id: Text) -> Bool {
+  is_new_file(state, upload)
+    and is_closest_of_visit(state, upload, id)
+    and state.photos.row(id) is some(original)
+    and original.status() != :rejected
     and state.index.is_near(id, upload.print, max(threshold, 8))
+}
+
+// Whether the photo `id` is the closest of its visit's, and the earliest of any that are as close.
+spec fn is_closest_of_visit(state: State, upload: Upload, id: Text) -> Bool {
+  state.photos.row(id)?.visit_id == upload.visit_id and every other: Text {
+    if state.photos.row(other)?.visit_id == upload.visit_id {
+      distance_to(state, upload, id) < distance_to(state, upload, other)
+        or (distance_to(state, upload, id) == distance_to(state, upload, other) and id <= other)
+    }
+  }
+}
+
+// Whether the upload is that photo's retake, and waits on the same evidence if that's waiting.
+spec fn is_true_retake(state: State, upload: Upload, threshold: Int, retake: Retake) -> Bool {
+  is_retake_of(state, upload, threshold, retake.original_id)
+    and retake.verdict is none
+    and state.photos.row(retake.original_id) is some(original)
+    and if original.status() == :accepted {
+      retake.flagged_id is none
+    } else if original.flag is not none {
+      retake.flagged_id == retake.original_id
+    } else {
+      retake.flagged_id == original.retake?.flagged_id
+    }
 }
 
 // Whether the photo `id` is another visit's or rejected, and is the same file or unusually close.
@@ -40,7 +68,7 @@ pub spec fn is_match(state: State, upload: Upload, threshold: Int, id: Text) -> 
 }
 
 // Whether the upload's file has never been answered, and it's unlike every earlier photo, whoever
-// sent that and whatever became of it. This doesn't call the two rules above, so that it notices a
+// sent that and whatever became of it. This doesn't call the rules above, so that it notices a
 // picture that falls between them.
 pub spec fn is_fresh(state: State, upload: Upload, threshold: Int) -> Bool {
   every id: Text {
@@ -51,16 +79,22 @@ pub spec fn is_fresh(state: State, upload: Upload, threshold: Int) -> Bool {
   }
 }
 
-// Whether the photo `id`, which is new in `after`, is no retry, and either has a true flag or is
-// fresh.
+// Whether the photo `id`, which is new in `after`, is no retry, and is an unflagged retake if it
+// should be. Any other has a true flag or is fresh.
 pub spec fn was_screened(before: State, after: State, id: Text) -> Bool {
-  Photo { visit_id, visit, file, media_type, flag, .. } = after.photos.row(id) else return false
+  Photo { visit_id, visit, file, media_type, flag, retake, .. } =
+    after.photos.row(id) else return false
   grid = after.grids.row(id) else return false
   print = after.index.prints.row(id) else return false
   upload = Upload { visit_id, visit, file, media_type, grid, print }
   threshold = before.calibration(visit).threshold()
 
-  every earlier: Text { not is_retry_of(before, upload, threshold, earlier) } and match flag {
+  if is_retry(before, upload) { return false }
+  if retake is some(marked) {
+    return flag is none and is_true_retake(before, upload, threshold, marked)
+  }
+
+  every earlier: Text { not is_retake_of(before, upload, threshold, earlier) } and match flag {
     some(raised) => is_true_flag(before, upload, threshold, raised)
     none => is_fresh(before, upload, threshold)
   }
@@ -107,7 +141,7 @@ spec fn is_closer(state: State, upload: Upload, id: Text, other: Text) -> Bool {
   distance_to(state, upload, id) < distance_to(state, upload, other)
 }
 
-// Whether the upload's file is the photo `id`, or was taken as a retry of it.
+// Whether the upload's file is the photo `id`, or was answered as its look-alike.
 spec fn is_same_file(state: State, upload: Upload, id: Text) -> Bool {
   state.photos.row(id) is some(earlier)
     and state.has_answered(earlier.visit_id, upload.file.sha256, id)
@@ -134,30 +168,32 @@ pub fn earlier_answer(state: State, upload: Upload) -> Text? {
   )
 }
 
-// Returns the photo of the upload's own visit that it looks most like, if any is close enough. A
-// rejected photo doesn't count, since a new file would then be rejected just for looking like it.
-pub fn look_alike(state: State, upload: Upload, threshold: Radius) -> Text? {
+pub fn retake_for(state: State, upload: Upload, threshold: Radius) -> Retake? {
   claim match result {
-    some(id) => is_look_alike_of(state, upload, threshold, id)
-    none => every id: Text { not is_look_alike_of(state, upload, threshold, id) }
+    some(retake) => is_true_retake(state, upload, threshold, retake)
+    none => every id: Text { not is_retake_of(state, upload, threshold, id) }
+  }
+
+  original_id = try closest_of_visit(state, upload)
+  original = state.photo(original_id)
+  is_close =
+    distance(state.print(original_id), upload.print) <= max(threshold, recompression_distance)
+  if not is_close or original.status() == :rejected { return none }
+  if not answers_to_file(state, upload).is_empty() { return none }
+
+  flagged_id = if original.status() == :accepted { none } else { original.flagged_id(original_id) }
+  Retake { original_id, flagged_id }
+}
+
+// Ids are in order of time, so a tie goes to the earliest.
+fn closest_of_visit(state: State, upload: Upload) -> Text? {
+  claim match result {
+    some(id) => is_closest_of_visit(state, upload, id)
+    none => every id: Text { state.photos.row(id)?.visit_id != upload.visit_id }
   }
 
   own_photos = state.photos.all_with_key(it => it.visit, upload.visit_id).keys()
-  var repeated = List<Match>()
-  for at, id in own_photos {
-    invariant every found in repeated { is_look_alike_of(state, upload, threshold, found.photo_id) }
-    invariant if repeated.is_empty() {
-      every done in 0..at {
-        not is_look_alike_of(state, upload, threshold, own_photos[done])
-      }
-    }
-
-    found = compare(state, upload, id)
-    looks_the_same = found.distance <= max(threshold, recompression_distance)
-    if looks_the_same and state.photo(id).status() != :rejected { repeated.push(found) }
-  }
-
-  repeated.min_by(closeness)?.photo_id
+  own_photos.min_by(id => (distance(state.print(id), upload.print), id[..]))
 }
 
 pub fn flag_for(state: State, upload: Upload, threshold: Radius) -> Flag? {

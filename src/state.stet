@@ -94,8 +94,8 @@ pub data State {
   index: DistanceIndex = DistanceIndex(),                                // by photo id
   calibrations: store.Table<(Text, Text), Calibration> = store.Table(),  // by `Visit.type_key`
 
-  // For each file that wasn't kept because it looked like one of its visit's photos, that photo's
-  // id. The key is the visit's id and the file's hash.
+  // Earlier releases didn't keep a retake, and answered it with the photo that it looked like. This
+  // has that photo's id, by the visit's id and the file's hash.
   look_alikes: store.Table<(Text, Text), Text, store.InMemory, LookAlikeIndexes> = store.Table(),
 }
 
@@ -140,7 +140,9 @@ spec fn State.keeps_files_sent_since(self, before: State) -> Bool {
   every visit_id: Text {
     every sha256: Text {
       every id: Text {
-        if @has_answered(visit_id, sha256, id) and not before.has_answered(visit_id, sha256, id) {
+        if @has_answered(visit_id, sha256, id)
+            and not before.has_answered(visit_id, sha256, id)
+            and before.look_alikes.row((visit_id, sha256)) != id {
           @photos.row(id) is some(own) and own.file.sha256 == sha256 and own.status() != :rejected
         }
       }
@@ -190,19 +192,15 @@ pub State is saved_state.Stored {
       photos.all_changes(before.photos, (id, _, _) => grids.has(id) and index.prints.has(id))
     tx.guard_rule("a photo has a grid and a fingerprint", is_whole)
 
-    answers_stand = look_alikes.all_changes(before.look_alikes, ((visit_id, _), was, now) => {
-      was is none and now is some(id) and photos.get(id)?.visit_id == visit_id
-    })
-
-    kept_answers_stand =
-      tx.keeps_rule("a look-alike stands for a photo of its own visit, for good", answers_stand)
+    answers_stand = look_alikes.all_changes(before.look_alikes, (_, _, _) => false)
+    kept_answers_stand = tx.keeps_rule("no look-alike is added, changed or removed", answers_stand)
     proved require kept_answers_stand
 
     only_by_verdict = photos.all_changes(before.photos, (_, was, now) => match (was, now) {
-      (none, some(new)) => new.flag?.verdict is none
+      (none, some(new)) => new.verdict() is none
       (some(waiting), some(judged)) => is_supervisor
         and waiting.status() == :under_review
-        and judged.flag?.verdict is some(verdict)
+        and judged.verdict() is some(verdict)
         and verdict.supervisor == tx.user_id
         and judged == waiting.with_verdict(verdict)
       (_, none) => false

@@ -2,7 +2,7 @@
 // would notice if a rule were weakened or removed.
 import server/attachments
 import ./calibration { JudgedPair }
-import ./photo { Flag, Match, Verdict }
+import ./photo { Flag, Match, Retake, Verdict }
 import ./samples { double_room_visit, grid_with, print_of }
 
 fn flagged(distance: u8 = 3) -> Photo {
@@ -15,6 +15,10 @@ fn flagged(distance: u8 = 3) -> Photo {
     media_type: "image/jpeg",
     flag: Flag { threshold: 16, typical_distance: none, matches, match_count: 1 },
   }
+}
+
+fn waiting_retake(original_id: Str = "waiting") -> Photo {
+  Photo { ..flagged(), flag: none, retake: Retake { original_id, flagged_id: "waiting" } }
 }
 
 fn rejection(supervisor: Str) -> Verdict {
@@ -33,6 +37,7 @@ fn is_allowed(user_id: Str, make_edit: fn(edit State)) -> Bool {
   before.visits.insert("visit", double_room_visit())
   before.add("waiting", flagged())
   before.add("judged", flagged().with_verdict(rejection("sam")))
+  before.add("retake", waiting_retake())
   before.look_alikes.insert(("visit", "smaller"), "waiting")
 
   var after = copy before
@@ -90,10 +95,8 @@ test "photos, grids and fingerprints are kept for good" {
   expect not is_allowed("sue", state => state.grids.remove("waiting"))
 }
 
-test "a look-alike stands for a photo of its own visit, for good" {
-  expect is_allowed("ann", state => state.look_alikes.put(("visit", "smallest"), "waiting"))
-  expect not is_allowed("ann", state => state.look_alikes.put(("other", "smallest"), "waiting"))
-  expect not is_allowed("ann", state => state.look_alikes.put(("visit", "smallest"), "missing"))
+test "no look-alike is added, changed or removed" {
+  expect not is_allowed("ann", state => state.look_alikes.put(("visit", "smallest"), "waiting"))
   expect not is_allowed("ann", state => state.look_alikes.put(("visit", "smaller"), "judged"))
   expect not is_allowed("sue", state => state.look_alikes.remove(("visit", "smaller")))
 }
@@ -105,6 +108,14 @@ test "all that ever changes in a photo is one verdict, by a supervisor" {
   expect not may_put("sue", "waiting", flagged(distance: 0).with_verdict(rejection("sue")))
   expect not may_put("sue", "judged", flagged().with_verdict(rejection("sue")))
   expect not is_allowed("ann", state => state.add("new", flagged().with_verdict(rejection("sue"))))
+}
+
+test "the same goes for a retake" {
+  rejected = waiting_retake().with_verdict(rejection("sue"))
+  expect may_put("sue", "retake", rejected)
+  expect not may_put("ann", "retake", waiting_retake().with_verdict(rejection("ann")))
+  expect not may_put("sue", "retake", waiting_retake("judged").with_verdict(rejection("sue")))
+  expect not is_allowed("ann", state => state.add("new", rejected))
 }
 
 test "only a supervisor changes a room type's verdicts" {
