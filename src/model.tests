@@ -22,7 +22,7 @@ table Spot | position: Int {
 }
 
 data Sending { visit: VisitNumber, file: FileNumber, spot: Spot }
-type Step = send(Sending) | clear_oldest | reject_oldest | lose_power
+type Step = send(Sending) | clear_oldest | reject_oldest | fetch_new | lose_power
 
 // `status`, `link` and `evidence` are in the server's words. A retake has only a link to evidence.
 data Picture {
@@ -35,7 +35,15 @@ data Picture {
 }
 
 data Evidence { threshold: Int, match_count: Int, matches: List<(Text, Int)> }
-data Model { sites: List<Site>, visits: List<Text>, pictures: List<Picture> = [] }
+
+// `accepted` is in order of acceptance, and `fetched` has each hotel's ids and serials.
+data Model {
+  sites: List<Site>,
+  visits: List<Text>,
+  pictures: List<Picture> = [],
+  accepted: List<Picture> = [],
+  fetched: List<List<(Text, Int)>> = [[], []],
+}
 
 fn Sending.distance_to(self, other: Sending) -> Int { (@spot.position - other.spot.position).abs() }
 
@@ -92,6 +100,7 @@ fn Model.send(edit self, sent: Sending) {
   new = @new_picture(shown.id, sent, threshold)
   expect reply.status() == 201 and shown == new.shown()
   @pictures.push(new)
+  if new.status == "accepted" { @accepted.push(new) }
 }
 
 fn Model.judge_oldest(edit self, finding: Str, status: Str) {
@@ -99,6 +108,24 @@ fn Model.judge_oldest(edit self, finding: Str, status: Str) {
   expect @sites[0].boss.put("/photos/{picture.id}/verdict", "\{\"finding\":\"{finding}\"}").status()
     == 200
   picture.status = status
+  if status == "accepted" { @accepted.push(picture) }
+}
+
+// Each hotel asks after the highest serial that it has, until there's nothing new.
+fn Model.fetch_new(edit self) {
+  for number, site in @sites {
+    loop {
+      highest = @fetched[number].map(it => it.1).max() else 0
+      page = site.desk.get("/hotels/{site.hotel}/photos?after={highest}&limit=2")
+      if page.int_at("items.size") == 0 { break }
+      for at in 0..page.int_at("items.size") {
+        @fetched[number].push((page.text_at("items.{at}.id"), page.int_at("items.{at}.serial")))
+      }
+    }
+
+    own = @accepted.filter(it => it.sent.visit % 2 == number)
+    expect @fetched[number] == List.filled_by(own.size, at => (copy own[at].id, at + 1))
+  }
 }
 
 fn listed_in_pages(client: TestClient, list: Str) -> List<Text> {
@@ -160,6 +187,7 @@ test "the server agrees with a plain list of pictures" (turns: [(Sending, Step);
         :send(other) => model.send(other)
         :clear_oldest => model.judge_oldest("separate", "accepted")
         :reject_oldest => model.judge_oldest("reused", "rejected")
+        :fetch_new => model.fetch_new()
         :lose_power => {
           scenarios.power_loss()
           scenarios.start([])
@@ -168,6 +196,7 @@ test "the server agrees with a plain list of pictures" (turns: [(Sending, Step);
     }
 
     for picture in copy model.pictures { model.send(picture.sent) }
+    model.fetch_new()
     model.check_lists()
     for picture in model.pictures { model.check_picture(picture) }
   })
