@@ -2,7 +2,6 @@
 
 ## Open questions
 - **Should a retake escape review when it's also close to another visit's picture?** Here it does, as the owner asked. But retakes can be chained: a cleaner can send a fresh picture, and then files that each move up to a threshold's worth of bits toward an old picture, until an altered copy of it is accepted. Only the very same file is still caught. The alternative is to measure a retake from the first picture of its chain, which would flag more honest shots.
-- **How should a hotel learn of a late picture?** Its list is in order of the visits' days, so a hotel that only asks `since` its latest day misses an earlier day's picture that's cleared or sent afterward. One that keeps asking for earlier days can see a picture appear after its `uploaded_at`, and guess that it was held. Listing and dating a hotel's pictures by when they were accepted would end both.
 
 ## Rules that must always hold
 1. The index finds exactly the matches that comparing every fingerprint would find.
@@ -13,6 +12,7 @@
 6. A hotel gets the accepted pictures of its own rooms, and no others.
 7. A picture or a verdict that the service has acknowledged is never lost.
 8. A room type with no `separate` verdict never has a threshold below 8.
+9. A hotel that always asks after the highest serial it has gets each of its accepted pictures exactly once, and no others.
 
 ## Other rules
 - One server is for one agency, and every supervisor serves all of its hotels.

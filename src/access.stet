@@ -48,6 +48,12 @@ pub fn hotel(state: State, viewer: Viewer, id: Str) -> Hotel {
   error.found(state.hotels.get(id))
 }
 
+// A cleaner may see a hotel that they work at, but not all of its pictures.
+pub fn hotel_to_fetch_for(state: State, viewer: Viewer, id: Str) -> Hotel {
+  if viewer is :cleaner(_) { fail error.not_found() }
+  hotel(state, viewer, id)
+}
+
 pub fn Viewer.may_see_visit(self, visit: Visit) -> Bool {
   match self {
     :supervisor => true

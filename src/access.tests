@@ -13,6 +13,8 @@ fn page_through(edit worlds: Worlds, site: Site, visit: Str) {
     "/photos?limit=1&status=under_review",
     "/photos?limit=1&status=rejected",
     "/visits/{visit}/photos?limit=1",
+    "/hotels/{site.hotel}/photos?limit=1",
+    "/hotels/{site.hotel}/photos?limit=1&after=1",
     "/visits?limit=1",
     "/hotels?limit=1",
   ] {

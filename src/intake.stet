@@ -5,6 +5,7 @@ import ./fingerprint { Fingerprint }
 import ./learning
 import ./photo { Photo }
 import ./screening { is_fresh, is_new_file, is_retry, is_true_flag, Upload, was_screened }
+import ./serials
 import ./state { State }
 
 // Together these stay within the store's quota of 1 GiB for each owner of files, which is a visit.
@@ -102,6 +103,7 @@ pub fn submit(edit state: State, edit tx: Tx, upload: Upload) -> Outcome {
   state.photos.insert(id, photo)
   state.grids.insert(id, grid)
   state.index.insert(id, print)
+  if photo.status() == :accepted { serials.number(edit state, id) }
   if flag is none and retake is none { learning.learn_from_accepted(edit state, id) }
   :added(id)
 }

@@ -149,6 +149,11 @@ fn Model.check_lists(self) {
     }
   }
 
+  for number, site in @sites {
+    expect listed_in_pages(site.desk, "/hotels/{site.hotel}/photos?after=0")
+      == @fetched[number].map(it => copy it.0)
+  }
+
   for number, visit in @visits {
     accepted = @pictures.filter(it => it.sent.visit == number and it.status == "accepted")
     expect listed_in_pages(@sites[number % 2].desk, "/visits/{visit}/photos?")

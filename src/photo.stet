@@ -13,7 +13,11 @@ pub data Photo {
   media_type: Text,
   flag: Flag?,
   retake: Retake? = none,
+  serial: Serial? = none,
 } where flag is none or retake is none
+
+// A hotel's pictures are numbered in the order that they're accepted.
+pub type Serial = Int where 1 <= it
 
 // Marks another shot of the photo `original_id`, which is from the same visit. If that was waiting,
 // so does the retake, on the evidence of the photo `flagged_id`, until it has a verdict of its own.

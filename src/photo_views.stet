@@ -9,6 +9,7 @@ import ./state { State }
 pub data PhotoView is Json {
   id: Text,
   status: Status,
+  serial: Int?,
   visit: Text,
   hotel: Text,
   room: Text,
@@ -27,6 +28,7 @@ pub fn photo_view(viewer: Viewer, id: Str, photo: Photo) -> PhotoView {
   view = PhotoView {
     id,
     status: photo.status(),
+    serial: photo.serial,
     visit: photo.visit_id,
     hotel: photo.visit.hotel,
     room: photo.visit.room,

@@ -22,6 +22,7 @@ pub fn add_routes(edit router: http.Router<Text>) {
   })
 
   router.read("GET /visits/:id/photos", list_for_visit)
+  router.read("GET /hotels/:id/photos", list_for_hotel)
   router.read("GET /photos", list)
   router.read("GET /photos/:id", show)
   router.stream("GET /photos/:id/picture", download)
@@ -88,6 +89,45 @@ fn page_of_visit(state: State, viewer: Viewer, id: Str, paging: Paging) -> Listi
   _ = access.visit(state, viewer, id)
   photos = state.photos.all_with_key(it => it.visit, id)
   listing(photos.page(paging.from, paging.limit, (key, photo) => view_if_seen(viewer, key, photo)))
+}
+
+// This is a Text, since a whole number that's too large for an Int is still a whole number.
+type WholeNumber = Text
+  where not it.is_empty() and it.bytes.all(byte => byte.is_digit()), "must be a whole number"
+
+data After is http.Query { after: WholeNumber = "0" }
+
+fn list_for_hotel(
+  caller: SignedIn<Text>,
+  request: Request,
+  id: Str,
+  wanted: After,
+  paging: Paging,
+) -> Listing<PhotoView> {
+  after = wanted.after.to_int() else Int.max_value()
+  database.read(
+    request,
+    state => page_of_hotel(state, access.viewer_for(state, caller), id, after, paging),
+  )
+}
+
+// Lists the hotel's photos whose serials are above `after`, in their order.
+fn page_of_hotel(
+  state: State,
+  viewer: Viewer,
+  hotel: Str,
+  after: Int,
+  paging: Paging,
+) -> Listing<PhotoView> {
+  claim succeeds
+    == (state.hotels.row(hotel) is not none and (viewer == :supervisor or viewer == :hotel(hotel)))
+  claim if succeeds {
+    every item in result.items { is_fit_to_list(state, viewer, item) }
+  }
+
+  _ = access.hotel_to_fetch_for(state, viewer, hotel)
+  ids = state.serials.all().under(hotel).after((hotel, after))
+  listing(ids.page(paging.from, paging.limit, (_, id) => view_if_seen(viewer, id, state.photo(id))))
 }
 
 data Wanted is http.Query {

@@ -9,6 +9,7 @@ import ./learning
 import ./photo { Finding, Note, Verdict }
 import ./photo_views { evidence_view, EvidenceView, photo_view }
 import ./photos
+import ./serials
 import ./state { database, State, supervisor_role }
 
 pub fn add_routes(edit router: http.Router<Text>) {
@@ -80,6 +81,7 @@ fn judge(edit state: State, tx: Tx, id: Str, new: NewVerdict) {
   }
 
   state.photos.put(id, photo.with_verdict(verdict))
+  if new.finding == :separate { serials.number(edit state, id) }
   if photo.flag is some(flag) {
     learning.learn_from_verdict(edit state, id, flag, new.finding)
   }

@@ -94,6 +94,9 @@ pub data State {
   index: DistanceIndex = DistanceIndex(),                                // by photo id
   calibrations: store.Table<(Text, Text), Calibration> = store.Table(),  // by `Visit.type_key`
 
+  // Each accepted photo's id, by its hotel's id and its serial.
+  serials: store.Table<(Text, Int), Text> = store.Table(),
+
   // Earlier releases didn't keep a retake, and answered it with the photo that it looked like. This
   // has that photo's id, by the visit's id and the file's hash.
   look_alikes: store.Table<(Text, Text), Text, store.InMemory, LookAlikeIndexes> = store.Table(),
@@ -155,8 +158,18 @@ pub State is saved_state.Stored {
   keeps_members = true
 
   fn rules(before: State, after: State, edit tx: Tx) {
-    State { accounts, hotels, rooms, visits, photos, grids, index, calibrations, look_alikes } =
-      after
+    State {
+      accounts,
+      hotels,
+      rooms,
+      visits,
+      photos,
+      grids,
+      index,
+      calibrations,
+      serials,
+      look_alikes,
+    } = after
 
     is_supervisor = tx.role >= supervisor_role
     set_up_by_supervisor = accounts.all_changes(before.accounts, (_, _, _) => is_supervisor)
@@ -202,15 +215,36 @@ pub State is saved_state.Stored {
         and waiting.status() == :under_review
         and judged.verdict() is some(verdict)
         and verdict.supervisor == tx.user_id
-        and judged == waiting.with_verdict(verdict)
+        and Photo { ..judged, serial: waiting.serial } == waiting.with_verdict(verdict)
       (_, none) => false
     })
 
     kept_only_by_verdict = tx.keeps_rule(
-      "all that ever changes in a photo is one verdict, by a supervisor",
+      "all that changes in a photo, besides its serial, is one verdict, by a supervisor",
       only_by_verdict,
     )
     proved require kept_only_by_verdict
+
+    accepted_are_numbered = photos.all_changes(before.photos, (id, was, now) => {
+      photo = now else return false
+      serial = photo.serial else return photo.status() != :accepted and was?.serial is none
+      photo.status() == :accepted
+        and serials.get((photo.visit.hotel, serial)) == id
+        and (was?.serial is none or was?.serial == serial)
+    })
+
+    tx.guard_rule("a photo gets a serial just when it's accepted, for good", accepted_are_numbered)
+
+    serials_run_on = serials.all_changes(before.serials, ((hotel, serial), was, now) => {
+      was is none
+        and now is some(id)
+        and photos.get(id) is some(photo)
+        and photo.visit.hotel == hotel
+        and photo.serial == serial
+        and (serial == 1 or serials.has((hotel, serial - 1)))
+    })
+
+    tx.guard_rule("a hotel's serials run on from 1, each for one of its photos", serials_run_on)
 
     taught_by_supervisor = calibrations.all_changes(before.calibrations, (_, was, now) => {
       is_supervisor or (now?.verdicts else []) == (was?.verdicts else [])

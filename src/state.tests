@@ -2,7 +2,7 @@
 // would notice if a rule were weakened or removed.
 import server/attachments
 import ./calibration { JudgedPair }
-import ./photo { Flag, Match, Retake, Verdict }
+import ./photo { Flag, Match, Retake, Serial, Verdict }
 import ./samples { double_room_visit, grid_with, print_of }
 
 fn flagged(distance: u8 = 3) -> Photo {
@@ -31,6 +31,13 @@ fn State.add(edit self, id: Str, take photo: Photo) {
   @index.insert(id, print_of(1))
 }
 
+fn accepted(serial: Serial?) -> Photo { Photo { ..flagged(), flag: none, serial } }
+
+fn State.add_numbered(edit self, id: Str, serial: Serial) {
+  @add(id, accepted(serial))
+  @serials.put(("astor", serial), id)
+}
+
 // Returns whether the rules let `user_id` make this edit. Only Sue is a supervisor.
 fn is_allowed(user_id: Str, make_edit: fn(edit State)) -> Bool {
   var before = State {}
@@ -38,6 +45,7 @@ fn is_allowed(user_id: Str, make_edit: fn(edit State)) -> Bool {
   before.add("waiting", flagged())
   before.add("judged", flagged().with_verdict(rejection("sam")))
   before.add("retake", waiting_retake())
+  before.add_numbered("first", 1)
   before.look_alikes.insert(("visit", "smaller"), "waiting")
 
   var after = copy before
@@ -101,7 +109,7 @@ test "no look-alike is added, changed or removed" {
   expect not is_allowed("sue", state => state.look_alikes.remove(("visit", "smaller")))
 }
 
-test "all that ever changes in a photo is one verdict, by a supervisor" {
+test "all that changes in a photo, besides its serial, is one verdict, by a supervisor" {
   expect may_put("sue", "waiting", flagged().with_verdict(rejection("sue")))
   expect not may_put("ann", "waiting", flagged().with_verdict(rejection("ann")))
   expect not may_put("sue", "waiting", flagged().with_verdict(rejection("sam")))
@@ -116,6 +124,39 @@ test "the same goes for a retake" {
   expect not may_put("ann", "retake", waiting_retake().with_verdict(rejection("ann")))
   expect not may_put("sue", "retake", waiting_retake("judged").with_verdict(rejection("sue")))
   expect not is_allowed("ann", state => state.add("new", rejected))
+}
+
+test "a photo gets a serial just when it's accepted, for good" {
+  expect is_allowed("ann", state => state.add_numbered("new", 2))
+  expect not is_allowed("ann", state => state.add("new", accepted(none)))
+  expect not is_allowed("ann", state => state.add("new", accepted(1)))
+  expect not may_put("sue", "first", accepted(none))
+
+  cleared = flagged().with_verdict(Verdict { ..rejection("sue"), finding: :separate })
+  expect not may_put("sue", "waiting", cleared)
+  (id, photo, may) = each(
+    ("waiting", cleared, true),
+    ("waiting", flagged(), false),
+    ("waiting", flagged().with_verdict(rejection("sue")), false),
+    ("first", accepted(1), false),
+  )
+
+  expect may == is_allowed("sue", state => {
+    state.photos.put(id, Photo { ..photo, serial: 2 })
+    state.serials.put(("astor", 2), id)
+  })
+}
+
+test "a hotel's serials run on from 1, each for one of its photos" {
+  for serial in [1, 3] {
+    expect not is_allowed("ann", state => state.add_numbered("new", serial))
+  }
+
+  expect not is_allowed("sue", state => state.serials.remove(("astor", 1)))
+  expect not is_allowed("sue", state => state.serials.put(("savoy", 1), "first"))
+  for id in ["first", "waiting", "missing"] {
+    expect not is_allowed("sue", state => state.serials.put(("astor", 2), id))
+  }
 }
 
 test "only a supervisor changes a room type's verdicts" {
