@@ -103,7 +103,7 @@ pub fn submit(edit state: State, edit tx: Tx, upload: Upload) -> Outcome {
   state.photos.insert(id, photo)
   state.grids.insert(id, grid)
   state.index.insert(id, print)
-  if photo.status() == :accepted { serials.number(edit state, id) }
+  serials.number_if_accepted(edit state, id)
   if flag is none and retake is none { learning.learn_from_accepted(edit state, id) }
   :added(id)
 }

@@ -14,6 +14,7 @@ import ./hotels
 import ./photos
 import ./privacy
 import ./reviews
+import ./serials
 import ./state { admin_role, database, supervisor_role }
 import ./visits
 
@@ -40,6 +41,7 @@ pub fn main() {
   http_config.validate(host)
   with saved_state.Store = database.open() {
     members.add_admin_from_env("ADMIN_NAME", "ADMIN_PASSWORD", database, role: admin_role)
+    serials.number_old_photos()
     cores.each(config.core_count(port), _ => {
       http.serve(
         host,

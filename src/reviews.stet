@@ -81,7 +81,7 @@ fn judge(edit state: State, tx: Tx, id: Str, new: NewVerdict) {
   }
 
   state.photos.put(id, photo.with_verdict(verdict))
-  if new.finding == :separate { serials.number(edit state, id) }
+  serials.number_if_accepted(edit state, id)
   if photo.flag is some(flag) {
     learning.learn_from_verdict(edit state, id, flag, new.finding)
   }

@@ -1,10 +1,18 @@
 // Numbers each hotel's accepted photos, so that it can ask for the ones that it hasn't had.
+import server/rules
 import ./photo { Photo }
-import ./state { State }
+import ./state { database, State }
+
+// This keeps a change to 10,000 rows.
+const photos_per_change = 5_000
+
+fn needs_serial(photo: Photo) -> Bool { photo.status() == :accepted and photo.serial is none }
 
 // Gives the photo its hotel's next serial. Call this in the change that accepts it.
-pub fn number(edit state: State, id: Str) {
+pub fn number_if_accepted(edit state: State, id: Str) {
   photo = state.photo(id)
+  if not needs_serial(photo) { return }
+
   hotel = photo.visit.hotel
   serial = match state.serials.all().under(hotel).reversed().limit(1).keys().first() {
     some((_, last)) => last + 1
@@ -13,4 +21,17 @@ pub fn number(edit state: State, id: Str) {
 
   state.serials.insert((hotel, serial), id)
   state.photos.put(id, Photo { ..photo, serial })
+}
+
+// Numbers the photos that were accepted before there were serials, in order of upload, which is
+// that of their ids. Call this before serving. If it's cut short, the next call goes on from there.
+pub fn number_old_photos(batch_size: Int = photos_per_change) {
+  saved = database.state()
+  ids = saved.photos.all()
+    .filter_map(row => if needs_serial(row.value()) { row.key() } else { none })
+  for batch in ids.chunks(batch_size) {
+    database.change(rules.no_caller(), (state, _) => {
+      for id in batch { number_if_accepted(edit state, id) }
+    })
+  }
 }

@@ -211,6 +211,7 @@ pub State is saved_state.Stored {
 
     only_by_verdict = photos.all_changes(before.photos, (_, was, now) => match (was, now) {
       (none, some(new)) => new.verdict() is none
+      (some(same), some(numbered)) if Photo { ..numbered, serial: same.serial } == same => true
       (some(waiting), some(judged)) => is_supervisor
         and waiting.status() == :under_review
         and judged.verdict() is some(verdict)
