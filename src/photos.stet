@@ -125,9 +125,36 @@ fn page_of_hotel(
     every item in result.items { is_fit_to_list(state, viewer, item) }
   }
 
+  claim if succeeds and state.has_sound_serials() {
+    every item in result.items {
+      item.hotel == hotel
+        and item.status == :accepted
+        and item.serial is some(serial)
+        and serial > after
+    }
+  }
+
   _ = access.hotel_to_fetch_for(state, viewer, hotel)
   ids = state.serials.all().under(hotel).after((hotel, after))
-  listing(ids.page(paging.from, paging.limit, (_, id) => view_if_seen(viewer, id, state.photo(id))))
+  page = ids.page<Text>(paging.from, paging.limit, (_, id) => id)
+  prove every id in page.items {
+    any key: (Text, Int) {
+      state.serials.row(key) == id and key.0 == hotel and key.1 > after
+    }
+  }
+
+  prove if state.has_sound_serials() {
+    every id in page.items {
+      state.photos.row(id) is some(photo)
+        and photo.visit.hotel == hotel
+        and photo.status() == :accepted
+        and photo.serial is some(serial)
+        and serial > after
+    }
+  }
+
+  items = page.items.filter_map(id => view_if_seen(viewer, id, state.photo(id)))
+  Listing { items, next: page.next }
 }
 
 data Wanted is http.Query {

@@ -10,6 +10,21 @@ fn needs_serial(photo: Photo) -> Bool { photo.status() == :accepted and photo.se
 
 // Gives the photo its hotel's next serial. Call this in the change that accepts it.
 pub fn number_if_accepted(edit state: State, id: Str) {
+  claim identical(state, State { ..old state, photos: state.photos, serials: state.serials })
+  claim (old state).photos.row(id) is some(was)
+    and if needs_serial(was) {
+      state.photos.differs_only_at((old state).photos, id)
+        and state.photos.row(id) is some(numbered)
+        and numbered.serial is some(serial)
+        and identical(numbered, Photo { ..was, serial })
+        and state.serials.differs_only_at((old state).serials, (was.visit.hotel, serial))
+        and (old state).serials.row((was.visit.hotel, serial)) is none
+        and state.serials.row((was.visit.hotel, serial)) == id
+        and (serial == 1 or (old state).serials.row((was.visit.hotel, serial - 1)) is not none)
+    } else {
+      identical(state, old state)
+    }
+
   photo = state.photo(id)
   if not needs_serial(photo) { return }
 

@@ -153,6 +153,36 @@ spec fn State.keeps_files_sent_since(self, before: State) -> Bool {
   }
 }
 
+// Whether each hotel's serials have no gaps, and each is on just one photo, which is that hotel's
+// and accepted. That's so of data that has none yet.
+pub spec fn State.has_sound_serials(self) -> Bool {
+  every hotel: Text {
+    every serial: Int {
+      if @serials.row((hotel, serial)) is some(id) {
+        @photos.row(id) is some(photo)
+          and photo.visit.hotel == hotel
+          and photo.serial == serial
+          and (serial == 1 or @serials.row((hotel, serial - 1)) is not none)
+      }
+    }
+  }
+    and every id: Text {
+      if @photos.row(id) is some(photo) and photo.serial is some(serial) {
+        photo.status() == :accepted and @serials.row((photo.visit.hotel, serial)) == id
+      }
+    }
+}
+
+// So a new serial is above all that its hotel has had, and a hotel that asks after those gets it.
+pub proof fn no_serial_is_left_below(state: State, hotel: Text, low: Int, high: Int) {
+  require state.has_sound_serials(), 1 <= low <= high, state.serials.row((hotel, high)) is not none
+  claim state.serials.row((hotel, low)) is not none
+
+  if low < high { no_serial_is_left_below(state, hotel, low, high - 1) }
+}
+
+pub proof fn new_state_has_sound_serials() { claim State {}.has_sound_serials() }
+
 pub State is saved_state.Stored {
   keeps_files = true
   keeps_members = true
@@ -234,6 +264,7 @@ pub State is saved_state.Stored {
         and (was?.serial is none or was?.serial == serial)
     })
 
+    // Its proof is below, since it needs the earlier serials to be sound.
     tx.guard_rule("a photo gets a serial just when it's accepted, for good", accepted_are_numbered)
 
     serials_run_on = serials.all_changes(before.serials, ((hotel, serial), was, now) => {
@@ -245,7 +276,9 @@ pub State is saved_state.Stored {
         and (serial == 1 or serials.has((hotel, serial - 1)))
     })
 
-    tx.guard_rule("a hotel's serials run on from 1, each for one of its photos", serials_run_on)
+    kept_serials_run_on =
+      tx.keeps_rule("a hotel's serials run on from 1, each for one of its photos", serials_run_on)
+    proved require kept_serials_run_on
 
     taught_by_supervisor = calibrations.all_changes(before.calibrations, (_, was, now) => {
       is_supervisor or (now?.verdicts else []) == (was?.verdicts else [])
@@ -259,6 +292,10 @@ pub State is saved_state.Stored {
     if not tx.skips_proof {
       proved require after.remembers_answers_of(before)
       proved require after.keeps_files_sent_since(before)
+      proved require if before.has_sound_serials() {
+        accepted_are_numbered and after.has_sound_serials()
+      }
+
       proved require every id: Text {
         if before.photos.row(id) is none and photos.row(id) is not none {
           was_screened(before, after, id)
