@@ -1,5 +1,5 @@
-// Tries the built server with what a simulation can't show: the largest picture, hundreds of copies
-// of one picture, and a real kill.
+// Tries the built server with what a simulation can't show: the largest picture and retake,
+// hundreds of copies of one picture, and a real kill.
 import exec
 import json { Json }
 import settings
@@ -8,7 +8,8 @@ import web
 
 data Session is Json { token: Text }
 data Made is Json { id: Text }
-data Photo is Json { id: Text, status: Text }
+data Photo is Json { id: Text, status: Text, serial: Int?, retake_of: Text? }
+data Photos is Json { items: List<Photo> }
 data Evidence is Json { match_count: Int }
 
 const largest_picture = 20 << 20
@@ -52,7 +53,7 @@ fn Agency.new() -> Agency {
   Agency { boss, cleaner: log_in("ann"), hotel_id, cleaner_id: account.id }
 }
 
-// Sends a picture with a black grid, for a new visit.
+// Sends a picture with a black grid, for this round's visit.
 fn Agency.send(self, round: Int, picture: [u8]) -> Photo {
   place = json.object().put("hotel", @hotel_id).put("room", "101").put("cleaner", @cleaner_id)
   visit =
@@ -67,9 +68,9 @@ fn Agency.send(self, round: Int, picture: [u8]) -> Photo {
   @cleaner.request("/visits/{visit.id}/photos", upload).parse_json<Photo>()
 }
 
-fn jpeg(size: Int) -> List<u8> {
+fn jpeg(size: Int, fill: u8 = 7) -> List<u8> {
   var bytes: List<u8> = [0xff, 0xd8, 0xff, 0xe0]
-  bytes.grow_to(size, 7)
+  bytes.grow_to(size, fill)
   bytes
 }
 
@@ -78,14 +79,19 @@ fn main() {
   agency = Agency()
   largest = agency.send(1, jpeg(largest_picture))
   if largest.status != "accepted" { panic("the first picture wasn't accepted") }
+  retake = agency.send(1, jpeg(largest_picture, fill: 8))
+  if retake.retake_of != largest.id { panic("the retake wasn't kept") }
 
   _ = exec.stop(server, :kill, 0s)
   server = start()
   download =
     agency.boss.request("/photos/{largest.id}/picture", web.Request { max_body: largest_picture })
   if download.full_body() != jpeg(largest_picture) { panic("the picture is lost") }
+  if agency.send(1, jpeg(largest_picture, fill: 8)) != retake { panic("the retake is lost") }
+  listed = agency.boss.get_json<Photos>("/hotels/{agency.hotel_id}/photos?after=1")
+  if listed.items != [retake] or retake.serial != 2 { panic("the serials are lost") }
 
-  for earlier_count in 1..=copy_count {
+  for earlier_count in 2..=copy_count + 1 {
     flagged = agency.send(earlier_count + 1, jpeg(100 + earlier_count))
     evidence = agency.cleaner.get_json<Evidence>("/photos/{flagged.id}/evidence")
     if evidence.match_count != earlier_count { panic("the index missed a copy") }
