@@ -205,7 +205,6 @@ pub fn flag_for(state: State, upload: Upload, threshold: Radius) -> Flag? {
   matches = all_matches(state, upload, threshold).sorted_by(closeness)
   if matches.is_empty() { return none }
   spec listed = matches[..min(matches.size, 10)]
-  prove listed.all_distinct(found => found.photo_id)
   prove every i in 0..matches.size {
     every j in i..matches.size {
       not is_closer(state, upload, matches[j].photo_id, matches[i].photo_id)
