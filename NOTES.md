@@ -1,18 +1,21 @@
 # Notes
 
 ## Open questions
-- **Should a retake escape review when it's also close to another visit's picture?** Here it does, as the owner asked. But retakes can be chained: a cleaner can send a fresh picture, and then files that each move up to a threshold's worth of bits toward an old picture, until an altered copy of it is accepted. Only the very same file is still caught. The alternative is to measure a retake from the first picture of its chain, which would flag more honest shots.
+None.
 
 ## Rules that must always hold
-1. The index finds exactly the matches that comparing every fingerprint would find.
+1. Flags and tracing find exactly what comparing every picture in all eight poses would.
 2. A retry or a retake is never flagged. Once a file has been answered for a visit, it's a retry whenever it's sent for that visit again.
 3. No picture is rejected for looking like another. Only a supervisor's verdict rejects one, and a newly sent file is called rejected only if a supervisor rejected that very file.
-4. If my picture is flagged, I can see why, and that evidence never changes.
+4. If my picture is flagged, I can see why. That evidence, old or new, never changes, and each distance in it can be checked from the grids that it shows.
 5. A picture that's unusually close to another visit's, or to a rejected one, waits for a supervisor, unless it's a retake.
 6. A hotel gets the accepted pictures of its own rooms, and no others.
 7. A picture or a verdict that the service has acknowledged is never lost.
 8. A room type with no `separate` verdict never has a threshold below 8.
 9. A hotel that always asks after the highest serial it has gets each of its accepted pictures exactly once, and no others.
+10. Mirroring or turning an upload's grid never changes the status that it gets, what it's a retake of, or its matches and their distances.
+11. A trace's pages give each similar picture once, and one that arrives meanwhile makes them repeat or skip no other.
+12. Only supervisors trace, and tracing changes nothing.
 
 ## Other rules
 - One server is for one agency, and every supervisor serves all of its hotels.
@@ -25,8 +28,11 @@
 - A retake that waits keeps its `evidence` link for good. That shows the flagged picture's status and verdict, so the retake's own `verdict` is in its details. A retake of a picture that's already cleared has no link.
 - Pictures that are waiting or rejected are searched too.
 - A flag lists its ten closest matches, with identical files first, and counts the rest.
-- A flag shows its cleaner the listed pictures, even from another cleaner or hotel, but not who sent them. A hotel is never told of a flag or a retake.
+- A flag shows its cleaner the listed pictures, even from another cleaner or hotel, but not who sent them. A hotel is never told of a flag, a retake or a pose.
 - Only a picture that has had to wait takes a verdict. Repeating its finding changes nothing, and contradicting it gets 409. After a mistaken rejection, the cleaner sends a new picture.
 - A verdict moves the threshold by its closest pair. That pair doesn't count if it's the same file, or if it's cleared and within 4 bits, since every threshold flags those.
-- A new threshold doesn't reopen earlier pictures.
+- A flag from before there were poses shows each match as unmirrored and turned 0. A verdict on it goes by the closest pair that it shows, but if it's cleared, its sample is measured in all eight poses.
+- A new threshold doesn't reopen earlier pictures, and nor do poses.
+- A trace calls a picture the same file if it was the answer when its visit was sent the traced file. So tracing an old look-alike's file finds the picture that stood for it, but tracing that picture finds the file only if it's close.
+- A trace leaves out its own visit's pictures, even rejected ones. A picture that arrives between two pages is listed only if it belongs after the first of them. A `from` that isn't that trace's gives the first page.
 - A hotel gets each file exactly as it was sent, with any metadata.
