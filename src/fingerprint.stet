@@ -5,7 +5,7 @@
 import codec
 import math { pi }
 
-const side = 32
+pub const side = 32
 const frequency_count = 16
 
 // 32 rows of 32 gray values, from the top left. 0 is black.

@@ -44,6 +44,27 @@ pub fn grid_with(print: Fingerprint) -> Grid {
   grays.map(gray => u8(gray.round().to_int() else panic("it's finite")))
 }
 
+// Mirrors the grid left to right or not, and then turns it clockwise. This shares nothing with
+// pose.stet.
+pub fn posed(grid: Grid, is_mirrored: Bool, degrees: Int) -> Grid {
+  var rows = List.filled_by(32, y => copy grid[32 * y..32 * y + 32])
+  if is_mirrored { rows = rows.map(row => row.reversed()) }
+
+  // A quarter turn makes each column a row, from the bottom up.
+  for _ in 0..degrees / 90 { rows = List.filled_by(32, x => rows.reversed().map(row => row[x])) }
+  rows.flat_map(row => copy row)
+}
+
+pub fn mirrored(grid: Grid) -> Grid { posed(grid, true, 0) }
+
+pub fn turned(grid: Grid, degrees: Int) -> Grid { posed(grid, false, degrees) }
+
+// Replaces the grid's right half with its left half's reflection. Half of its waves are then 0.
+pub fn symmetric(grid: Grid) -> Grid {
+  reflection = mirrored(grid)
+  List.filled_by(1024, at => if at % 32 < 16 { grid[at] } else { reflection[at] })
+}
+
 pub fn double_room_visit() -> Visit {
   day = Date.from_day_number(0)
   Visit { hotel: "astor", room: "101", room_type: "double", day, round: 1, cleaner: "ann" }
