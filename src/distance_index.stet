@@ -5,6 +5,7 @@
 // fingerprint is filed under all of its bands, and a search only looks in those few buckets.
 import server/store
 import ./fingerprint { band_bits, band_count, distance, Fingerprint }
+import ./pose { PosedPrints }
 
 pub const max_radius = 2 * band_count - 1
 pub type Radius = Int where 0 <= it <= max_radius
@@ -31,12 +32,29 @@ pub fn DistanceIndex.new() -> DistanceIndex { DistanceIndex {} }
 
 pub fn DistanceIndex.insert(edit self, id: Str, print: Fingerprint) { @prints.insert(id, print) }
 
+// What comparing all eight poses with the fingerprint `id` would say.
+pub spec fn DistanceIndex.is_similar(self, id: Text, poses: PosedPrints, radius: Int) -> Bool {
+  @prints.row(id) is some(print) and poses.distance_to(print) <= radius
+}
+
+pub fn DistanceIndex.similar(self, poses: PosedPrints, radius: Radius) -> Set<Text> {
+  claim every id: Text { result.has(id) == @is_similar(id, poses, radius) }
+
+  var found = Set<Text>()
+  for at, query in poses.prints {
+    // A covered lens is the same in every pose, and has the most matches to go through.
+    if not poses.prints[..at].has(query) { found.add_all(@near(query, radius)) }
+  }
+
+  found
+}
+
 // What comparing `query` with the fingerprint `id` would say.
-pub spec fn DistanceIndex.is_near(self, id: Text, query: Fingerprint, radius: Int) -> Bool {
+spec fn DistanceIndex.is_near(self, id: Text, query: Fingerprint, radius: Int) -> Bool {
   @prints.row(id) is some(print) and distance(print, query) <= radius
 }
 
-pub fn DistanceIndex.near(self, query: Fingerprint, radius: Radius) -> Set<Text> {
+fn DistanceIndex.near(self, query: Fingerprint, radius: Radius) -> Set<Text> {
   claim every id: Text { result.has(id) == @is_near(id, query, radius) }
 
   var found = Set<Text>()

@@ -1,4 +1,5 @@
-import ./samples { flipped, print_of }
+import ./pose { Pose }
+import ./samples { flipped, grid_with, posed, print_of, symmetric }
 
 // This compares a bit at a time, and shares nothing with `distance`.
 fn differing_bits(a: Fingerprint, b: Fingerprint) -> Int {
@@ -24,6 +25,25 @@ test "it finds what comparing them all finds" (
   }
 
   expect index.near(query, radius) == expected
+}
+
+test "it finds what comparing them all in every pose finds" (
+  print: Fingerprint,
+  is_symmetric: Bool,
+  copies: List<(Pose, List<u8>)>,
+  radius: Radius,
+) {
+  grid = if is_symmetric { symmetric(grid_with(print)) } else { grid_with(print) }
+  queries = Pose.all.map(pose => Fingerprint(posed(grid, pose.is_mirrored, pose.degrees)))
+  var index = DistanceIndex(), expected = Set<Text>()
+  for id, (pose, bits) in copies {
+    var other = queries[Int(pose)]
+    for bit in bits { other = flipped(other, 1, first: bit) }
+    index.insert("{id}", other)
+    if queries.any(query => differing_bits(other, query) <= radius) { expected.add("{id}") }
+  }
+
+  expect index.similar(PosedPrints(grid), radius) == expected
 }
 
 test "each radius reaches exactly that far, with the differences spread over every band" {

@@ -4,6 +4,7 @@ import server/saved_state { Tx }
 import ./fingerprint { Fingerprint }
 import ./learning
 import ./photo { Photo }
+import ./pose { PosedPrints }
 import ./screening { is_fresh, is_new_file, is_retry, is_true_flag, Upload, was_screened }
 import ./serials
 import ./state { State }
@@ -23,8 +24,8 @@ spec fn Outcome.photo_id(self) -> Text {
 
 // This searches and saves in one change, so two copies that arrive together can't miss each other.
 pub fn submit(edit state: State, edit tx: Tx, upload: Upload) -> Outcome {
-  // The route works the fingerprint out before the change, since other writers wait for that.
-  proved require upload.print == Fingerprint(upload.grid)
+  // The route works the fingerprints out before the change, since other writers wait for that.
+  proved require upload.poses == PosedPrints(upload.grid)
 
   spec learned = (old state).calibration(upload.visit).threshold()
   spec photo_count = (old state).photos.count_by(it => it.visit, upload.visit_id)
@@ -72,7 +73,7 @@ pub fn submit(edit state: State, edit tx: Tx, upload: Upload) -> Outcome {
       and new.visit == upload.visit
       and new.uploaded_at == (old tx).now
       and state.grids.row(id) == upload.grid
-      and state.index.prints.row(id) == upload.print
+      and state.index.prints.row(id) == Fingerprint(upload.grid)
   }
 
   claim if succeeds and result is :added(id) and state.photos.row(id) is some(new) {
@@ -98,11 +99,11 @@ pub fn submit(edit state: State, edit tx: Tx, upload: Upload) -> Outcome {
   flag = if retake is none { screening.flag_for(state, upload, threshold) } else { none }
 
   id = tx.new_id()
-  Upload { visit_id, visit, file, media_type, grid, print } = upload
+  Upload { visit_id, visit, file, media_type, grid, poses } = upload
   photo = Photo { visit_id, visit, uploaded_at: tx.now, file, media_type, flag, retake }
   state.photos.insert(id, photo)
   state.grids.insert(id, grid)
-  state.index.insert(id, print)
+  state.index.insert(id, poses.in_pose(:as_sent))
   serials.number_if_accepted(edit state, id)
   if flag is none and retake is none { learning.learn_from_accepted(edit state, id) }
   :added(id)

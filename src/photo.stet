@@ -2,6 +2,7 @@
 import server/attachments
 import ./distance_index { Radius }
 import ./fingerprint { Distance }
+import ./pose { Pose }
 import ./state { Visit }
 
 // It has a copy of its visit, which never changes, so that it can be indexed by the visit's fields.
@@ -33,8 +34,10 @@ pub data Flag {
   verdict: Verdict? = none,
 } where 1 <= matches.size <= match_count
 
-// `is_same_file` says that the flagged file is this photo's, or was taken as a retry of it.
-pub data Match { photo_id: Text, distance: Distance, is_same_file: Bool }
+// `is_same_file` says that the flagged file is this photo's, or was taken as a retry of it. The
+// distance is from the flagged grid in `pose`. Earlier releases only compared grids as they were
+// sent.
+pub data Match { photo_id: Text, distance: Distance, is_same_file: Bool, pose: Pose = :as_sent }
 
 // `separate` says that the photo is a copy of none of its listed matches.
 pub type Finding = separate | reused

@@ -3,6 +3,7 @@ import codec
 import json { Json }
 import time { Date }
 import ./access { Viewer }
+import ./fingerprint { Fingerprint }
 import ./photo { Flag, Match, Photo, Status, Verdict }
 import ./state { State }
 
@@ -66,6 +67,9 @@ pub data EvidenceView is Json {
 pub data MatchView {
   photo: Text,
   distance: Int,
+  mirrored: Bool,
+  turned: Int,
+  posed_fingerprint: Text,  // the flagged grid's, once it's mirrored and turned that way
   same_file: Bool,
   as_retry: Bool,  // That file was sent as a retry of this picture, so it wasn't kept.
   hotel: Text,
@@ -86,6 +90,8 @@ pub fn evidence_view(state: State, id: Str, flag: Flag) -> EvidenceView {
   claim every at, found in flag.matches {
     result.matches[at].photo == found.photo_id
       and result.matches[at].distance == found.distance
+      and result.matches[at].mirrored == found.pose.is_mirrored
+      and result.matches[at].turned == found.pose.degrees
       and result.matches[at].same_file == found.is_same_file
   }
 
@@ -107,6 +113,9 @@ fn match_view(state: State, flagged_id: Str, found: Match) -> MatchView {
   MatchView {
     photo: found.photo_id,
     distance: found.distance,
+    mirrored: found.pose.is_mirrored,
+    turned: found.pose.degrees,
+    posed_fingerprint: Fingerprint(found.pose.applied_to(state.grid(flagged_id))).hex(),
     same_file: found.is_same_file,
     as_retry: found.is_same_file and earlier.file.sha256 != state.photo(flagged_id).file.sha256,
     hotel: earlier.visit.hotel,

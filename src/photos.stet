@@ -6,11 +6,12 @@ import server/http { Request, SignedIn }
 import server/rules
 import server/verbs { Verbs }
 import ./access { Viewer }
-import ./fingerprint { Fingerprint, grid_from_hex }
+import ./fingerprint { grid_from_hex }
 import ./intake { max_picture_bytes }
 import ./paging { listing, Listing, PageSize, Paging }
 import ./photo { Photo, Status }
 import ./photo_views { photo_view, PhotoView }
+import ./pose { PosedPrints }
 import ./screening { Upload }
 import ./state { database, State, Visit }
 
@@ -41,7 +42,7 @@ fn upload(
     "gray-grid must be 32 by 32 gray values, as 2048 hex digits",
     code: "bad_grid",
   )
-  print = Fingerprint(grid)
+  poses = PosedPrints(grid)
   attachments.receive_only(
     [:jpeg, :png, :webp],
     request,
@@ -56,7 +57,7 @@ fn upload(
     },
     (state, tx, file, file_type) => {
       visit = access.visit_to_photograph(state, tx, id)
-      arrived = Upload { visit_id: id, visit, file, media_type: file_type.media_type, grid, print }
+      arrived = Upload { visit_id: id, visit, file, media_type: file_type.media_type, grid, poses }
       sender = Viewer.cleaner(visit.cleaner)
       match intake.submit(edit state, edit tx, arrived) {
         :added(new) => http.json_of(201, photo_view(sender, new, state.photo(new)))

@@ -4,6 +4,7 @@ import random
 import time { Date }
 import server/attachments
 import ./fingerprint { Fingerprint, Grid }
+import ./pose { PosedPrints }
 import ./screening { Upload }
 import ./state { Visit }
 
@@ -51,7 +52,10 @@ pub fn posed(grid: Grid, is_mirrored: Bool, degrees: Int) -> Grid {
   if is_mirrored { rows = rows.map(row => row.reversed()) }
 
   // A quarter turn makes each column a row, from the bottom up.
-  for _ in 0..degrees / 90 { rows = List.filled_by(32, x => rows.reversed().map(row => row[x])) }
+  for _ in 0..degrees / 90 {
+    rows = List.filled_by(32, x => rows.reversed().map(row => row[x]))
+  }
+
   rows.flat_map(row => copy row)
 }
 
@@ -72,12 +76,13 @@ pub fn double_room_visit() -> Visit {
 
 // This is for a test that works on a State, with no server.
 pub fn upload_of(visit_id: Str, content: Str, print: Fingerprint) -> Upload {
+  grid = grid_with(print)
   Upload {
     visit_id,
     visit: double_room_visit(),
     file: attachments.fake_file(content),
     media_type: "image/jpeg",
-    grid: grid_with(print),
-    print,
+    grid,
+    poses: PosedPrints(grid),
   }
 }

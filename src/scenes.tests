@@ -1,8 +1,8 @@
 // Helpers for the tests that run the real server on a simulated network, disk and clock.
 import codec
-import json
+import json { Json }
 import server/scenarios { Reply, TestClient, anonymous, as_user }
-import ./fingerprint { Fingerprint }
+import ./fingerprint { Fingerprint, Grid }
 import ./main
 import ./samples { grid_with }
 
@@ -65,7 +65,26 @@ pub fn with_grid(client: TestClient, print: Fingerprint) -> TestClient {
 
 // The site's cleaner sends a picture with this content, and a grid that has this fingerprint.
 pub fn send(site: Site, visit: Str, content: Str, print: Fingerprint) -> Reply {
-  with_grid(site.cleaner, print).call_with_bytes("POST", "/visits/{visit}/photos", jpeg(content))
+  send_grid(site, visit, content, grid_with(print))
+}
+
+pub fn send_grid(site: Site, visit: Str, content: Str, grid: Grid) -> Reply {
+  cleaner = site.cleaner.with_header("gray-grid", codec.hex(grid))
+  cleaner.call_with_bytes("POST", "/visits/{visit}/photos", jpeg(content))
+}
+
+// A match as a reply shows it.
+pub data Found is Json { photo: Text, distance: Int, mirrored: Bool, turned: Int }
+
+// `photo` is the reply to an upload.
+pub fn found(photo: Reply, distance: Int, mirrored: Bool, turned: Int) -> Found {
+  Found { photo: photo.text_at("id"), distance, mirrored, turned }
+}
+
+// Returns the matches in a waiting photo's evidence.
+pub fn matches_of(site: Site, photo: Reply) -> List<Found> {
+  expect photo.text_at("status") == "under_review"
+  json.decode<List<Found>>(site.cleaner.get(photo.text_at("evidence")).json_at("matches"))
 }
 
 // `photo` is the reply to an upload.

@@ -3,8 +3,9 @@
 import server/attachments
 import ./calibration { recompression_distance }
 import ./distance_index { Radius }
-import ./fingerprint { distance, Fingerprint, Grid }
+import ./fingerprint { Grid }
 import ./photo { Flag, Match, Photo, Retake }
+import ./pose { PosedPrints }
 import ./state { State, Visit }
 
 pub data Upload {
@@ -13,7 +14,7 @@ pub data Upload {
   file: attachments.File,
   media_type: Text,
   grid: Grid,
-  print: Fingerprint,
+  poses: PosedPrints,
 }
 
 // A covered lens matches every other covered lens, so a flag can't list all of its matches.
@@ -33,7 +34,7 @@ spec fn is_retake_of(state: State, upload: Upload, threshold: Int, id: Text) -> 
     and is_closest_of_visit(state, upload, id)
     and state.photos.row(id) is some(original)
     and original.status() != :rejected
-    and state.index.is_near(id, upload.print, max(threshold, 8))
+    and state.index.is_similar(id, upload.poses, max(threshold, 8))
 }
 
 // Whether the photo `id` is the closest of its visit's, and the earliest of any that are as close.
@@ -64,7 +65,7 @@ spec fn is_true_retake(state: State, upload: Upload, threshold: Int, retake: Ret
 pub spec fn is_match(state: State, upload: Upload, threshold: Int, id: Text) -> Bool {
   state.photos.row(id) is some(earlier)
     and (earlier.visit_id != upload.visit_id or earlier.status() == :rejected)
-    and (is_same_file(state, upload, id) or state.index.is_near(id, upload.print, threshold))
+    and (is_same_file(state, upload, id) or state.index.is_similar(id, upload.poses, threshold))
 }
 
 // Whether the upload's file has never been answered, and it's unlike every earlier photo, whoever
@@ -74,7 +75,7 @@ pub spec fn is_fresh(state: State, upload: Upload, threshold: Int) -> Bool {
   every id: Text {
     if state.photos.row(id) is some(earlier) {
       not state.has_answered(earlier.visit_id, upload.file.sha256, id)
-        and not state.index.is_near(id, upload.print, threshold)
+        and not state.index.is_similar(id, upload.poses, threshold)
     }
   }
 }
@@ -85,10 +86,10 @@ pub spec fn was_screened(before: State, after: State, id: Text) -> Bool {
   Photo { visit_id, visit, file, media_type, flag, retake, .. } =
     after.photos.row(id) else return false
   grid = after.grids.row(id) else return false
-  print = after.index.prints.row(id) else return false
-  upload = Upload { visit_id, visit, file, media_type, grid, print }
+  upload = Upload { visit_id, visit, file, media_type, grid, poses: PosedPrints(grid) }
   threshold = before.calibration(visit).threshold()
 
+  if after.index.prints.row(id) != upload.poses.in_pose(:as_sent) { return false }
   if is_retry(before, upload) { return false }
   if retake is some(marked) {
     return flag is none and is_true_retake(before, upload, threshold, marked)
@@ -118,6 +119,8 @@ spec fn is_true_match(state: State, upload: Upload, threshold: Int, found: Match
   is_match(state, upload, threshold, found.photo_id)
     and found.is_same_file == is_same_file(state, upload, found.photo_id)
     and found.distance == distance_to(state, upload, found.photo_id)
+    and state.index.prints.row(found.photo_id) is some(print)
+    and found.pose == upload.poses.closest_pose(print)
 }
 
 // Whether these are in order, and every match that's left out is at least as far as all of them.
@@ -148,7 +151,7 @@ spec fn is_same_file(state: State, upload: Upload, id: Text) -> Bool {
 }
 
 spec fn distance_to(state: State, upload: Upload, id: Text) -> Int {
-  if state.index.prints.row(id) is some(print) { distance(print, upload.print) } else { -1 }
+  if state.index.prints.row(id) is some(print) { upload.poses.distance_to(print) } else { -1 }
 }
 
 // Returns the photo that was the answer when this file was sent for this visit before. That mustn't
@@ -177,7 +180,7 @@ pub fn retake_for(state: State, upload: Upload, threshold: Radius) -> Retake? {
   original_id = try closest_of_visit(state, upload)
   original = state.photo(original_id)
   is_close =
-    distance(state.print(original_id), upload.print) <= max(threshold, recompression_distance)
+    upload.poses.distance_to(state.print(original_id)) <= max(threshold, recompression_distance)
   if not is_close or original.status() == :rejected { return none }
   if not answers_to_file(state, upload).is_empty() { return none }
 
@@ -193,7 +196,7 @@ fn closest_of_visit(state: State, upload: Upload) -> Text? {
   }
 
   own_photos = state.photos.all_with_key(it => it.visit, upload.visit_id).keys()
-  own_photos.min_by(id => (distance(state.print(id), upload.print), id[..]))
+  own_photos.min_by(id => (upload.poses.distance_to(state.print(id)), id[..]))
 }
 
 pub fn flag_for(state: State, upload: Upload, threshold: Radius) -> Flag? {
@@ -231,7 +234,7 @@ fn all_matches(state: State, upload: Upload, threshold: Radius) -> List<Match> {
   }
 
   // The grid is the sender's word, so a file that's been seen before counts whatever its grid is.
-  var candidates = state.index.near(upload.print, threshold)
+  var candidates = state.index.similar(upload.poses, threshold)
   candidates.add_all(answers_to_file(state, upload))
 
   var matches = List<Match>()
@@ -283,10 +286,11 @@ fn answers_to_file(state: State, upload: Upload) -> Set<Text> {
 }
 
 fn compare(state: State, upload: Upload, id: Str) -> Match {
-  (earlier, sha256) = (state.photo(id), upload.file.sha256)
+  (earlier, print, sha256) = (state.photo(id), state.print(id), upload.file.sha256)
   Match {
     photo_id: id,
-    distance: distance(state.print(id), upload.print),
+    distance: upload.poses.distance_to(print),
+    pose: upload.poses.closest_pose(print),
     is_same_file: earlier.file.sha256 == sha256
       or state.look_alikes.get((earlier.visit_id, sha256)) == id,
   }
