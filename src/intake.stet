@@ -105,6 +105,6 @@ pub fn submit(edit state: State, edit tx: Tx, upload: Upload) -> Outcome {
   state.grids.insert(id, grid)
   state.index.insert(id, poses.in_pose(:as_sent))
   serials.number_if_accepted(edit state, id)
-  if flag is none and retake is none { learning.learn_from_accepted(edit state, id) }
+  if flag is none and retake is none { learning.learn_from_accepted(edit state, id, poses) }
   :added(id)
 }

@@ -5,8 +5,8 @@ import server/scenarios { Reply }
 import ./fingerprint { Fingerprint }
 import ./intake
 import ./photo { Match, Photo, Verdict }
-import ./samples { double_room_visit, flipped, print_of, upload_of }
-import ./scenes { add_site, add_visit, give_verdict, send, Site, with_server }
+import ./samples { double_room_visit, flipped, grid_with, mirrored, print_of, turned, upload_of }
+import ./scenes { add_site, add_visit, give_verdict, send, send_grid, Site, with_server }
 import ./state { Visit }
 
 fn learned(site: Site) -> Reply { site.boss.get("/hotels/{site.hotel}/thresholds") }
@@ -36,6 +36,38 @@ test "the same distance is usual where rooms look alike, and flagged where they 
     flagged = send(varied, add_visit(varied, 22), "v", flipped(print_of(1), 14))
     evidence = varied.cleaner.get(flagged.text_at("evidence"))
     expect evidence.int_at("threshold") == 31 and evidence.int_at("typical_distance") > 100
+  })
+}
+
+test "a sample is the distance in the closest pose" with scenarios {
+  with_server(() => {
+    site = add_site("astor")
+    _ = send(site, add_visit(site, 1), "a", print_of(1))
+    var rng = random.new(1)
+    for round in 2..=21 {
+      grid = mirrored(grid_with(stepped(print_of(1), 18, edit rng)))
+      sent = send_grid(site, add_visit(site, round), "{round}", grid)
+      expect sent.text_at("status") == "accepted"
+    }
+
+    expect learned(site).int_at("items.0.samples") == 20
+    expect learned(site).int_at("items.0.typical_distance") == 18
+    expect learned(site).int_at("items.0.threshold") == 12
+  })
+}
+
+test "a cleared picture's sample is in the closest pose too, so a turned duplicate gives none"
+    with scenarios {
+  (bits, samples) = each((4, 1), (5, 2))
+  with_server(() => {
+    site = add_site("astor")
+    for round in 1..=2 {
+      _ = send(site, add_visit(site, round), "{round}", print_of(round))
+    }
+
+    grid = turned(grid_with(flipped(print_of(1), bits)), 90)
+    _ = give_verdict(site.boss, send_grid(site, add_visit(site, 3), "b", grid), "separate")
+    expect learned(site).int_at("items.0.samples") == samples
   })
 }
 
@@ -171,7 +203,7 @@ fn State.add_near_then_far(edit self, far_photo: Photo, far_count: Int) {
 }
 
 fn State.samples_from(edit self, id: Str) -> List<Int> {
-  learn_from_accepted(edit self, id)
+  learn_from_accepted(edit self, id, PosedPrints(grid_with(@print(id))))
   @calibration(double_room_visit()).samples.map(sample => Int(sample))
 }
 
