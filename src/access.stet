@@ -77,6 +77,14 @@ pub fn photo_to_judge(state: State, tx: Tx, id: Str) -> Photo {
   error.found(state.photos.get(id))
 }
 
+// A trace shows every hotel's pictures, whatever their status.
+pub fn photo_to_trace(state: State, role: Int, id: Str) -> Photo {
+  claim succeeds == (role >= supervisor_role and state.photos.row(id) is not none)
+
+  if role < supervisor_role { fail error.forbidden() }
+  error.found(state.photos.get(id))
+}
+
 pub fn Viewer.may_see_photo(self, photo: Photo) -> Bool {
   @may_see_visit(photo.visit) and (self is not :hotel(_) or photo.status() == :accepted)
 }

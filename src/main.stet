@@ -16,6 +16,7 @@ import ./privacy
 import ./reviews
 import ./serials
 import ./state { admin_role, database, supervisor_role }
+import ./tracing
 import ./visits
 
 fn add_routes(edit router: http.Router<Text>) {
@@ -24,6 +25,7 @@ fn add_routes(edit router: http.Router<Text>) {
   visits.add_routes(edit router)
   photos.add_routes(edit router)
   reviews.add_routes(edit router)
+  tracing.add_routes(edit router)
   router.health("/healthz", () => true)
 }
 

@@ -73,6 +73,7 @@ fn set_up_customer(name: Str) -> Customer {
   }
 
   _ = site.cleaner.get(site.cleaner.get(sent[1].text_at("evidence")).text_at("matches.0.picture"))
+  _ = site.boss.get("/photos/{sent[0].text_at("id")}/similar?within=20")
   _ = give_verdict(site.boss, sent[1], "separate", name)
   _ = give_verdict(site.boss, sent[2], "reused", name)
   _ = scenes.add_account(site.boss, "{name}-supervisor", "supervisor")
@@ -92,6 +93,7 @@ fn set_up_customer(name: Str) -> Customer {
       "/hotels/:id/thresholds",
       "POST /visits",
       "/photos/:id/verdict",
+      "/photos/:id/similar",
     ],
     refused: [(desk, "/photos/:id/evidence/*"), (desk, "POST /visits/:id/photos")],
     leavers: [(spare, spare.new_request("POST", "/logout", ""))],

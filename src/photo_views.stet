@@ -1,5 +1,6 @@
 // What a reply says about a photo.
 import codec
+import format
 import json { Json }
 import time { Date }
 import ./access { Viewer }
@@ -63,13 +64,13 @@ pub data EvidenceView is Json {
   grid: Text,
 }
 
-// It doesn't say who sent the earlier picture.
+// It doesn't say who sent the other picture.
 pub data MatchView {
   photo: Text,
   distance: Int,
   mirrored: Bool,
   turned: Int,
-  posed_fingerprint: Text,  // the flagged grid's, once it's mirrored and turned that way
+  posed_fingerprint: Text,  // the flagged or traced grid's, once it's mirrored and turned that way
   same_file: Bool,
   as_retry: Bool,  // That file was sent as a retry of this picture, so it wasn't kept.
   hotel: Text,
@@ -80,6 +81,10 @@ pub data MatchView {
   fingerprint: Text,
   grid: Text,
 }
+
+// A picture that a trace found. Evidence can't have these fields, since it never changes and isn't
+// only for supervisors.
+pub data SimilarView is Json { found: format.Flat<MatchView>, visit: Text, status: Status }
 
 pub fn evidence_view(state: State, id: Str, flag: Flag) -> EvidenceView {
   // It shows the saved flag, with every listed match in its place.
@@ -102,27 +107,35 @@ pub fn evidence_view(state: State, id: Str, flag: Flag) -> EvidenceView {
     threshold: flag.threshold,
     typical_distance: flag.typical_distance,
     match_count: flag.match_count,
-    matches: flag.matches.map(found => match_view(state, id, found)),
+    matches: flag.matches.map(
+      found => match_view(state, id, found, "/photos/{id}/evidence/{found.photo_id}")
+    ),
     fingerprint: state.print(id).hex(),
     grid: codec.hex(state.grid(id)),
   }
 }
 
-fn match_view(state: State, flagged_id: Str, found: Match) -> MatchView {
-  earlier = state.photo(found.photo_id)
+pub fn similar_view(state: State, traced_id: Str, found: Match) -> SimilarView {
+  other = state.photo(found.photo_id)
+  view = match_view(state, traced_id, found, "/photos/{found.photo_id}/picture")
+  SimilarView { found: format.Flat(view), visit: other.visit_id, status: other.status() }
+}
+
+fn match_view(state: State, posed_id: Str, found: Match, picture: Str) -> MatchView {
+  other = state.photo(found.photo_id)
   MatchView {
     photo: found.photo_id,
     distance: found.distance,
     mirrored: found.pose.is_mirrored,
     turned: found.pose.degrees,
-    posed_fingerprint: Fingerprint(found.pose.applied_to(state.grid(flagged_id))).hex(),
+    posed_fingerprint: Fingerprint(found.pose.applied_to(state.grid(posed_id))).hex(),
     same_file: found.is_same_file,
-    as_retry: found.is_same_file and earlier.file.sha256 != state.photo(flagged_id).file.sha256,
-    hotel: earlier.visit.hotel,
-    room: earlier.visit.room,
-    day: earlier.visit.day,
-    uploaded_at: earlier.uploaded_at,
-    picture: "/photos/{flagged_id}/evidence/{found.photo_id}",
+    as_retry: found.is_same_file and other.file.sha256 != state.photo(posed_id).file.sha256,
+    hotel: other.visit.hotel,
+    room: other.visit.room,
+    day: other.visit.day,
+    uploaded_at: other.uploaded_at,
+    picture,
     fingerprint: state.print(found.photo_id).hex(),
     grid: codec.hex(state.grid(found.photo_id)),
   }

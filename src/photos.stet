@@ -8,7 +8,7 @@ import server/verbs { Verbs }
 import ./access { Viewer }
 import ./fingerprint { grid_from_hex }
 import ./intake { max_picture_bytes }
-import ./paging { listing, Listing, PageSize, Paging }
+import ./paging { listing, Listing, PageSize, Paging, WholeNumber }
 import ./photo { Photo, Status }
 import ./photo_views { photo_view, PhotoView }
 import ./pose { PosedPrints }
@@ -91,10 +91,6 @@ fn page_of_visit(state: State, viewer: Viewer, id: Str, paging: Paging) -> Listi
   photos = state.photos.all_with_key(it => it.visit, id)
   listing(photos.page(paging.from, paging.limit, (key, photo) => view_if_seen(viewer, key, photo)))
 }
-
-// This is a Text, since a whole number that's too large for an Int is still a whole number.
-type WholeNumber = Text
-  where not it.is_empty() and it.bytes.all(byte => byte.is_digit()), "must be a whole number"
 
 data After is http.Query { after: WholeNumber = "0" }
 

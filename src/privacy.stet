@@ -5,12 +5,22 @@ import server/attachments
 import ./access { Viewer }
 import ./photo { Photo }
 import ./photo_views { photo_view, PhotoView }
-import ./state { State }
+import ./state { State, supervisor_role }
 
 // Each route that takes a photo's id. Add a case for each new one.
-pub type Lookup = details(Text) | picture(Text) | evidence(Text) | matched_picture(Text, Text)
+pub type Lookup =
+  | details(Text)
+  | picture(Text)
+  | evidence(Text)
+  | matched_picture(Text, Text)
+  | similar(Text)
 
-type Answer = details(PhotoView) | picture(attachments.File) | evidence | refused(error.Error)
+type Answer =
+  | details(PhotoView)
+  | picture(attachments.File)
+  | evidence
+  | similar
+  | refused(error.Error)
 
 fn answer(state: State, viewer: Viewer, lookup: Lookup) -> Answer {
   match lookup {
@@ -21,6 +31,10 @@ fn answer(state: State, viewer: Viewer, lookup: Lookup) -> Answer {
       :evidence
     }
     :matched_picture(id, earlier) => :picture(access.matched_photo(state, viewer, id, earlier).file)
+    :similar(id) => {
+      _ = access.photo_to_trace(state, if viewer == :supervisor { supervisor_role } else { 0 }, id)
+      :similar
+    }
   }
 }
 

@@ -92,3 +92,10 @@ pub fn give_verdict(by: TestClient, photo: Reply, finding: Str, note: Str = "") 
   verdict = json.object().put("finding", finding).put("note", note).finish()
   by.put("/photos/{photo.text_at("id")}/verdict", verdict)
 }
+
+// `photo` is the reply to an upload.
+pub fn trace_of(by: TestClient, photo: Reply, query: Str = "") -> Reply {
+  by.get("/photos/{photo.text_at("id")}/similar?{query}")
+}
+
+pub fn items_of(page: Reply) -> List<Found> { json.decode<List<Found>>(page.json_at("items")) }

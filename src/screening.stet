@@ -223,7 +223,7 @@ pub fn flag_for(state: State, upload: Upload, threshold: Radius) -> Flag? {
   }
 }
 
-fn all_matches(state: State, upload: Upload, threshold: Radius) -> List<Match> {
+pub fn all_matches(state: State, upload: Upload, threshold: Radius) -> List<Match> {
   claim every found in result { is_true_match(state, upload, threshold, found) }
   claim result.all_distinct(found => found.photo_id)
   claim result.size == matching_ids(state, upload, threshold).size
@@ -285,7 +285,7 @@ fn answers_to_file(state: State, upload: Upload) -> Set<Text> {
   ids
 }
 
-fn compare(state: State, upload: Upload, id: Str) -> Match {
+pub fn compare(state: State, upload: Upload, id: Str) -> Match {
   (earlier, print, sha256) = (state.photo(id), state.print(id), upload.file.sha256)
   Match {
     photo_id: id,
@@ -297,6 +297,6 @@ fn compare(state: State, upload: Upload, id: Str) -> Match {
 }
 
 // Ids are in order of time, so the likely original comes first in a tie.
-fn closeness(found: Match) -> (Bool, Int, Str) {
+pub fn closeness(found: Match) -> (Bool, Int, Str) {
   (not found.is_same_file, found.distance, found.photo_id)
 }
