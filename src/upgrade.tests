@@ -1,17 +1,24 @@
-// Opens data that the last release before retakes and serials wrote.
-//
-// There, Ann sent "a" with `print_of(1)` for round 1, and then "b", 3 bits from it, which was
-// answered as a retry. She sent "c", 2 bits from "a", for round 2, and "z" for round 3. Then "c"
-// was cleared. Last, she sent "w", 1 bit from "z", for round 5, and that's still waiting.
+// Opens data that earlier releases wrote.
 import server/saved_state
 import server/scenarios { Reply }
 import ./main
-import ./samples { flipped, print_of }
-import ./scenes { add_account, add_visit, give_verdict, jpeg, log_in, send, Site }
+import ./samples { flipped, grid_with, print_of, turned }
+import ./scenes {
+  add_account, add_visit, found, give_verdict, items_of, jpeg, log_in, matches_of, send, send_grid,
+  Site, trace_of,
+}
 import ./serials
 import ./state { database }
 
+// This is from before retakes and serials. Ann sent "a" with `print_of(1)` for round 1, and then
+// "b", 3 bits from it, which was answered as a retry. She sent "c", 2 bits from "a", for round 2,
+// and "z" for round 3. Then "c" was cleared. Last, she sent "w", 1 bit from "z", for round 5, and
+// that's still waiting.
 const old_data: [(Str, [u8])] = embed "../test/old_data/"
+
+// In rounds 1 to 3, Ann sent "a" with `print_of(1)`, "b" with its grid mirrored, which was
+// accepted, and "c", 2 bits from "a", which is waiting.
+const data_before_poses: [(Str, [u8])] = embed "../test/data_before_poses/"
 
 // With an argument, this just numbers the photos, one at a time, so that a crash can come between
 // any two.
@@ -25,9 +32,9 @@ fn number_singly() {
   with saved_state.Store = database.open() { serials.number_old_photos(batch_size: 1) }
 }
 
-fn with_old_data(scene: fn()) {
-  paths = old_data.map(((name, _)) => "data/{name}")
-  files = List.filled_by(paths.size, at => (paths[at][..], old_data[at].1))
+fn with_data(saved: [(Str, [u8])], scene: fn()) {
+  paths = saved.map(((name, _)) => "data/{name}")
+  files = List.filled_by(paths.size, at => (paths[at][..], saved[at].1))
   settings = ["ADMIN_NAME=chief", "ADMIN_PASSWORD=chief password"]
   scenarios.run(serve_or_number, autostart: false, settings: settings, files: files, scene)
 }
@@ -53,7 +60,7 @@ fn expect_numbered(site: Site, contents: [Str]) {
 }
 
 test "old pictures are numbered in order of upload, and later ones follow them" with scenarios {
-  with_old_data(() => {
+  with_data(old_data, () => {
     site = start_site()
     expect_numbered(site, ["a", "c", "z"])
 
@@ -68,7 +75,7 @@ test "old pictures are numbered in order of upload, and later ones follow them" 
 
 test "an old look-alike keeps its answer, and is flagged for another visit" with scenarios {
   print = each(flipped(print_of(1), 3), print_of(2))  // the true grid, or a forged one
-  with_old_data(() => {
+  with_data(old_data, () => {
     site = start_site()
     a = site.desk.get("/hotels/{site.hotel}/photos").text_at("items.0.id")
     again = send(site, add_visit(site, 1), "b", print)
@@ -80,14 +87,42 @@ test "an old look-alike keeps its answer, and is flagged for another visit" with
     expect evidence.text_at("matches.0.photo") == a
     expect evidence.json_at("matches.0.same_file") == "true"
     expect evidence.json_at("matches.0.as_retry") == "true"
+
+    traced = trace_of(site.boss, reused, "within=0")
+    expect items_of(traced).map(it => copy it.photo) == [a]
+    expect traced.json_at("items.0.same_file") == "true"
+    expect traced.json_at("items.0.as_retry") == "true"
   })
 }
 
 test "whatever fails while old pictures are numbered, the next start finishes the job"
     with scenarios {
   set_time_limit(5m)
-  with_old_data(() => {
+  with_data(old_data, () => {
     _ = simulate(() => scenarios.run_command("number"))
     expect_numbered(start_site(), ["a", "c", "z"])
+  })
+}
+
+test "pictures from before poses are found in every pose, and none is reopened" with scenarios {
+  with_data(data_before_poses, () => {
+    site = start_site()
+    [a, b, c] = List.filled_by(3, at => {
+      id = site.boss.get("/visits/{add_visit(site, at + 1)}/photos").text_at("items.0.id")
+      site.boss.get("/photos/{id}")
+    }) else panic("there are three")
+
+    expect b.text_at("status") == "accepted" and b.int_at("serial") == 2
+    expect site.boss.get("/hotels/{site.hotel}/thresholds").int_at("items.0.samples") == 1
+    expect matches_of(site, c) == [found(a, 2, false, 0)]
+    evidence = site.cleaner.get(c.text_at("evidence"))
+    expect evidence.int_at("match_count") == 1
+    expect evidence.text_at("matches.0.posed_fingerprint") == evidence.text_at("fingerprint")
+
+    expect items_of(trace_of(site.boss, b)) == [found(a, 0, true, 0), found(c, 2, true, 0)]
+    d = send_grid(site, add_visit(site, 4), "d", turned(grid_with(print_of(1)), 180))
+    expect matches_of(site, d)
+      == [found(a, 0, false, 180), found(b, 0, true, 180), found(c, 2, false, 180)]
+    expect site.cleaner.get(c.text_at("evidence")).body == evidence.body
   })
 }
