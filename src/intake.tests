@@ -1,8 +1,10 @@
 import server/saved_state { Tx }
 import ./calibration { Calibration, JudgedPair }
+import ./fingerprint { Grid }
 import ./photo { Verdict }
+import ./pose { Pose }
 import ./photo_views { evidence_view }
-import ./samples { double_room_visit, flipped, print_of, upload_of }
+import ./samples { double_room_visit, flipped, grid_with, posed, print_of, symmetric, upload_of }
 
 fn State.add(edit self, edit tx: Tx, upload: Upload) -> Text {
   :added(id) = submit(edit self, edit tx, upload) else panic("the file is new to its visit")
@@ -51,4 +53,37 @@ test "of two pictures that are equally close, the earlier decides whether a file
   between = state.photo(id)
   expect between.status() == :under_review
   expect between.retake?.original_id == if rejected_at == 0 { none } else { some(copy ids[0]) }
+}
+
+// These are close to each other in some pose, and a symmetric one has waves of height 0.
+type Bits = Int where 0 <= it <= 24
+data Shot { is_same_visit: Bool, bits: Bits, is_symmetric: Bool, pose: Pose }
+
+fn Shot.upload(self, content: Str) -> Upload {
+  upright = grid_with(flipped(print_of(1), @bits))
+  grid: Grid = posed(
+    if @is_symmetric { symmetric(upright) } else { upright },
+    @pose.is_mirrored,
+    @pose.degrees,
+  )
+  upload = upload_of(if @is_same_visit { "visit" } else { content }, content, print_of(1))
+  Upload { ..upload, grid, poses: PosedPrints(grid) }
+}
+
+test "posing an upload changes neither its status, what it's a retake of, nor its matches" (
+  earlier: [Shot; 6],
+  last: Shot,
+) {
+  var state = State {}, tx = saved_state.fake_tx("ann", Moment.epoch())
+  for at, shot in earlier { _ = state.add(edit tx, shot.upload("{at}")) }
+
+  outcomes = Pose.all.map(pose => {
+    var after = copy state
+    id = after.add(edit tx, Shot { ..last, pose }.upload("last"))
+    photo = after.photo(id)
+    matches = (photo.flag?.matches else []).map(found => (copy found.photo_id, found.distance))
+    (photo.status(), photo.retake, photo.flag?.match_count, matches)
+  })
+
+  expect outcomes.all(outcome => outcome == outcomes[0])
 }

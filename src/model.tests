@@ -1,28 +1,52 @@
 // Compares the server with a plain list of pictures. The model takes each threshold from the
-// server, and shares no code with it.
+// server, and shares no code with it but that for one grid's fingerprint.
+import codec
 import json { Json }
 import server/scenarios { TestClient }
-import ./samples { flipped, print_of }
-import ./scenes { add_site, add_visit, jpeg, send, Site, with_server }
+import ./fingerprint { Fingerprint, Grid, grid_from_hex }
+import ./samples { flipped, grid_with, posed, print_of, symmetric }
+import ./scenes { add_site, add_visit, Found, items_of, jpeg, send_grid, Site, with_server }
 
 // There are few of each, so that they often repeat, but enough files for some to be retakes. Even
 // visits are at one hotel, and odd at another.
 type VisitNumber = Int where 0 <= it < 4
 type FileNumber = Int where 0 <= it < 16
 
-// Fingerprints lie on a line, so the distance between two is the difference of their positions.
-table Spot | position: Int {
-  start    | 0
-  near     | 4
-  inside   | 15
-  edge     | 16
-  outside  | 17
-  beyond   | 32
-  far      | 100
+// Most spots lie on a line of fingerprints. The others have poses that tie, and `near_even` may be
+// further from `even` than that is from it.
+type Spot = start | near | inside | edge | outside | beyond | far | even | near_even | flat
+
+fn on_line(position: Int) -> Grid { grid_with(flipped(print_of(1), position)) }
+
+table grid_at(spot: Spot) -> Grid {
+  :start     => on_line(0)
+  :near      => on_line(4)
+  :inside    => on_line(15)
+  :edge      => on_line(16)
+  :outside   => on_line(17)
+  :beyond    => on_line(32)
+  :far       => on_line(100)
+  :even      => symmetric(on_line(0))
+  :near_even => grid_with(flipped(Fingerprint(symmetric(on_line(0))), 3))
+  :flat      => List.filled(1024, u8(10))
 }
 
-data Sending { visit: VisitNumber, file: FileNumber, spot: Spot }
-type Step = send(Sending) | clear_oldest | reject_oldest | fetch_new | lose_power
+// 0 to 3 quarter turns, and then the same after mirroring.
+type PoseNumber = Int where 0 <= it < 8
+
+fn in_pose(grid: Grid, pose: PoseNumber) -> Grid { posed(grid, pose >= 4, pose % 4 * 90) }
+
+data Choice { visit: VisitNumber, file: FileNumber, spot: Spot, pose: PoseNumber }
+type Step = send(Choice) | clear_oldest | reject_oldest | fetch_new | lose_power
+
+// It has its grid's fingerprint in each pose.
+data Sending { visit: VisitNumber, file: FileNumber, grid: Grid, prints: List<Fingerprint> }
+
+fn Choice.sending(self) -> Sending {
+  grid = in_pose(grid_at(@spot), @pose)
+  prints = List.filled_by(8, pose => Fingerprint(in_pose(grid, pose)))
+  Sending { visit: @visit, file: @file, grid, prints }
+}
 
 // `status`, `link` and `evidence` are in the server's words. A retake has only a link to evidence.
 data Picture {
@@ -34,7 +58,7 @@ data Picture {
   evidence: Evidence? = none,
 }
 
-data Evidence { threshold: Int, match_count: Int, matches: List<(Text, Int)> }
+data Evidence { threshold: Int, match_count: Int, matches: List<Found> }
 
 // `accepted` is in order of acceptance, and `fetched` has each hotel's ids and serials.
 data Model {
@@ -45,7 +69,24 @@ data Model {
   fetched: List<List<(Text, Int)>> = [[], []],
 }
 
-fn Sending.distance_to(self, other: Sending) -> Int { (@spot.position - other.spot.position).abs() }
+fn bits_apart(a: Fingerprint, b: Fingerprint) -> Int {
+  List.filled_by(16, at => (a.bands[at] ^ b.bands[at]).count_ones()).sum()
+}
+
+fn Sending.compared_with(self, other: Picture) -> Found {
+  distances = @prints.map(print => bits_apart(print, other.sent.prints[0]))
+  pose = distances.find_min_by(it => it) else panic("there are eight")
+  Found { photo: other.id, distance: distances[pose], mirrored: pose >= 4, turned: pose % 4 * 90 }
+}
+
+fn Sending.distance_to(self, other: Picture) -> Int { @compared_with(other).distance }
+
+fn Sending.similar_among(self, pictures: [Picture], radius: Int) -> List<Found> {
+  pictures
+    .filter(it => it.sent.file == @file or @distance_to(it) <= radius)
+    .sorted_by(it => (it.sent.file != @file, @distance_to(it)))
+    .map(it => @compared_with(it))
+}
 
 fn threshold_at(site: Site) -> Int {
   learned = site.boss.get("/hotels/{site.hotel}/thresholds")
@@ -55,17 +96,14 @@ fn threshold_at(site: Site) -> Int {
 fn Model.retaken_picture(self, sent: Sending, threshold: Int) -> Picture? {
   if @pictures.any(it => it.sent.file == sent.file) { return none }
   own = @pictures.filter(it => it.sent.visit == sent.visit)
-  closest = try own.min_by(it => it.sent.distance_to(sent))
-  is_close = closest.sent.distance_to(sent) <= max(threshold, 8)
+  closest = try own.min_by(it => sent.distance_to(it))
+  is_close = sent.distance_to(closest) <= max(threshold, 8)
   if is_close and closest.status != "rejected" { closest } else { none }
 }
 
 fn Model.evidence_against(self, sent: Sending, threshold: Int) -> Evidence? {
-  matches = @pictures
-    .filter(it => it.sent.visit != sent.visit or it.status == "rejected")
-    .filter(it => it.sent.file == sent.file or it.sent.distance_to(sent) <= threshold)
-    .sorted_by(it => (it.sent.file != sent.file, it.sent.distance_to(sent)))
-    .map(it => (copy it.id, it.sent.distance_to(sent)))
+  others = @pictures.filter(it => it.sent.visit != sent.visit or it.status == "rejected")
+  matches = sent.similar_among(others, threshold)
   if matches.is_empty() { return none }
   Evidence { threshold, match_count: matches.size, matches: matches.first_items(10) }
 }
@@ -89,7 +127,7 @@ fn Picture.shown(self) -> Shown {
 fn Model.send(edit self, sent: Sending) {
   site = @sites[sent.visit % 2]
   threshold = threshold_at(site)
-  reply = send(site, @visits[sent.visit], "{sent.file}", flipped(print_of(1), sent.spot.position))
+  reply = send_grid(site, @visits[sent.visit], "{sent.file}", sent.grid)
   shown = json.decode<Shown>(reply.body)
   if @pictures.first_where(it => it.sent.visit == sent.visit and it.sent.file == sent.file)
       is some(first) {
@@ -173,23 +211,46 @@ fn Model.check_picture(self, picture: Picture) {
   expect evidence == Evidence {
     threshold: shown.int_at("threshold"),
     match_count: shown.int_at("match_count"),
-    matches: List.filled_by(shown.int_at("matches.size"), at => {
-      (shown.text_at("matches.{at}.photo"), shown.int_at("matches.{at}.distance"))
-    }),
+    matches: json.decode<List<Found>>(shown.json_at("matches")),
+  }
+
+  // A cleaner can work each distance out from the grids that are shown.
+  expect shown.text_at("grid") == codec.hex(picture.sent.grid)
+  for at, found in evidence.matches {
+    print = Fingerprint(posed(picture.sent.grid, found.mirrored, found.turned))
+    other = grid_from_hex(shown.text_at("matches.{at}.grid")) else panic("it's a grid")
+    expect shown.text_at("matches.{at}.posed_fingerprint") == print.hex()
+    expect shown.text_at("matches.{at}.fingerprint") == Fingerprint(other).hex()
+    expect bits_apart(print, Fingerprint(other)) == found.distance
   }
 }
 
+fn Model.check_trace(self, traced: Picture, radius: Int) {
+  var listed = List<Found>(), cursor = ""
+  loop {
+    page = @sites[0].boss.get("/photos/{traced.id}/similar?within={radius}&limit=2&from={cursor}")
+    listed.append(items_of(page))
+    if page.json_at("next") == "null" { break }
+    cursor = page.text_at("next")
+  }
+
+  others = @pictures.filter(it => it.sent.visit != traced.sent.visit)
+  expect listed == traced.sent.similar_among(others, radius)
+}
+
+type Radius = Int where 0 <= it <= 31
+
 // Each turn sends a picture before its step, so that there are enough pictures to judge.
-test "the server agrees with a plain list of pictures" (turns: [(Sending, Step); 12])
+test "the server agrees with a plain list of pictures" (turns: [(Choice, Step); 12], radius: Radius)
     with scenarios {
   set_time_limit(5m)
   with_server(() => {
     sites: List<Site> = [add_site("astor"), add_site("savoy")]
     var model = Model { sites, visits: List.filled_by(4, at => add_visit(sites[at % 2], at + 1)) }
-    for (sent, step) in turns {
-      model.send(sent)
+    for (choice, step) in turns {
+      model.send(choice.sending())
       match step {
-        :send(other) => model.send(other)
+        :send(other) => model.send(other.sending())
         :clear_oldest => model.judge_oldest("separate", "accepted")
         :reject_oldest => model.judge_oldest("reused", "rejected")
         :fetch_new => model.fetch_new()
@@ -200,6 +261,8 @@ test "the server agrees with a plain list of pictures" (turns: [(Sending, Step);
       }
     }
 
+    // Tracing comes first, so that the rest would notice if it changed anything.
+    for picture in model.pictures { model.check_trace(picture, radius) }
     for picture in copy model.pictures { model.send(picture.sent) }
     model.fetch_new()
     model.check_lists()
