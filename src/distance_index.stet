@@ -42,6 +42,10 @@ pub fn DistanceIndex.similar(self, poses: PosedPrints, radius: Radius) -> Set<Te
 
   var found = Set<Text>()
   for at, query in poses.prints {
+    invariant every id: Text {
+      found.has(id) == any done in 0..at { @is_near(id, poses.prints[done], radius) }
+    }
+
     // A covered lens is the same in every pose, and has the most matches to go through.
     if not poses.prints[..at].has(query) { found.add_all(@near(query, radius)) }
   }

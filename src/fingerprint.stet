@@ -2,6 +2,7 @@
 //
 // A fingerprint has the signs of 16 by 16 low frequencies of the grid's cosine transform. The usual
 // 64 bits would mostly describe a room's layout, which every room of its type shares.
+import arrays
 import codec
 import math { pi }
 
@@ -18,32 +19,52 @@ pub const band_count = frequency_count
 pub const band_bits = frequency_count
 pub data Fingerprint { bands: [u16; band_count] }
 
+type Weight = Int where -1024 <= it <= 1024
+type Wave = [Weight; side]
+
 // The cosines of frequencies 1 to 16, as integers so that the sums are exact. Each adds up to 0, so
 // a fingerprint ignores brightness. Changing these would change what saved fingerprints mean.
-const waves: List<List<Int>> = List.filled_by(frequency_count, at => wave(at + 1))
+const waves: [Wave; frequency_count] = arrays.filled_by(at => wave(at + 1))
 
-fn wave(frequency: Int) -> List<Int> {
-  List.filled_by(side, x => {
+fn wave(frequency: Int) -> Wave {
+  arrays.filled_by(x => {
     angle = pi * F64((2 * x + 1) * frequency) / F64(2 * side)
-    (1024.0 * angle.cos()).round().to_int() else panic("a cosine is finite")
+    (1024.0 * angle.cos()).round().to_int(-1024, 1024) else panic("a cosine is finite")
   })
 }
 
 pub fn Fingerprint.new(grid: Grid) -> Fingerprint {
+  claim never panics
+  claim terminates
+
   var bands: [u16; band_count] = [0; band_count]
   for bit in 0..band_bits {
-    rows = List.filled_by(side, y => weigh(waves[bit], x => Int(grid[y * side + x])))
+    var rows: [i32; side] = [0; side]
+    for y in 0..side { rows[y] = weigh_row(waves[bit], grid, y) }
     for band in 0..band_count {
-      if weigh(waves[band], y => rows[y]) > 0 { bands[band] |= u16(1) << bit }
+      if weigh_rows(waves[band], rows) > 0 { bands[band] |= u16(1) << bit }
     }
   }
 
   Fingerprint { bands }
 }
 
-fn weigh(weights: [Int], value_at: fn(Int) -> Int) -> Int {
+fn weigh_row(weights: Wave, grid: Grid, y: Int) -> i32 {
+  require 0 <= y < side
+  claim never panics
+  claim terminates
+
   var total = 0
-  for at, weight in weights { total += weight * value_at(at) }
+  for x in 0..side { total += weights[x] * Int(grid[y * side + x]) }
+  i32(total)
+}
+
+fn weigh_rows(weights: Wave, rows: [i32; side]) -> Int {
+  claim never panics
+  claim terminates
+
+  var total = 0
+  for y in 0..side { total += weights[y] * Int(rows[y]) }
   total
 }
 

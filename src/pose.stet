@@ -17,6 +17,9 @@ pub table Pose | is_mirrored: Bool | degrees: Int {
 pub const pose_count = 8
 
 pub fn Pose.applied_to(self, grid: Grid) -> Grid {
+  claim every cell in 0..side * side { result[cell] == grid[@source_of(cell)] }
+  claim if self == :as_sent { result == grid }
+
   List.filled_by(side * side, at => grid[@source_of(at)])
 }
 
@@ -40,16 +43,62 @@ fn Pose.source_of(self, cell: Cell) -> Cell {
 pub data PosedPrints { prints: [Fingerprint; pose_count] }
 
 pub fn PosedPrints.new(grid: Grid) -> PosedPrints {
+  claim never panics
+  claim terminates
+  claim every pose in Pose.all { result.in_pose(pose) == Fingerprint(pose.applied_to(grid)) }
+  claim result.in_pose(:as_sent) == Fingerprint(grid)
+
   PosedPrints { prints: arrays.map(Pose.all, pose => Fingerprint(pose.applied_to(grid))) }
 }
 
 pub fn PosedPrints.in_pose(self, pose: Pose) -> Fingerprint { @prints[Int(pose)] }
 
 pub fn PosedPrints.closest_pose(self, other: Fingerprint) -> Pose {
+  claim every pose in Pose.all {
+    spec (best, other_distance) =
+      (distance(other, @in_pose(result)), distance(other, @in_pose(pose)))
+    best < other_distance
+      or (best == other_distance
+        and (result.is_mirrored, result.degrees) <= (pose.is_mirrored, pose.degrees))
+  }
+
   Pose.all.min_by(pose => distance(other, @in_pose(pose))) else panic("there are poses")
 }
 
 // The distance from this picture to another.
 pub fn PosedPrints.distance_to(self, other: Fingerprint) -> Distance {
+  claim every print in @prints { result <= distance(other, print) }
+  claim any print in @prints { result == distance(other, print) }
+
   distance(other, @in_pose(@closest_pose(other)))
+}
+
+// Posing a grid only reorders its poses, so it's just as far from every other picture.
+pub proof fn posing_changes_no_distance(grid: Grid, first: Pose, other: Fingerprint) {
+  claim PosedPrints(first.applied_to(grid)).distance_to(other)
+    == PosedPrints(grid).distance_to(other)
+
+  prove every second in Pose.all {
+    second.applied_to(first.applied_to(grid)) == first.followed_by(second).applied_to(grid)
+  } by {
+    poses_combine(grid, first, second)
+  }
+
+  prove every pose in Pose.all {
+    any second in Pose.all { first.followed_by(second) == pose }
+  }
+}
+
+// Mirroring reverses any turn that came before it.
+spec fn Pose.followed_by(self, second: Pose) -> Pose {
+  turned = if second.is_mirrored { 360 - @degrees } else { @degrees }
+  Pose.all[4 * Int(@is_mirrored != second.is_mirrored) + (turned + second.degrees) % 360 / 90]
+}
+
+proof fn poses_combine(grid: Grid, first: Pose, second: Pose) {
+  claim second.applied_to(first.applied_to(grid)) == first.followed_by(second).applied_to(grid)
+
+  prove every cell in 0..side * side {
+    first.source_of(second.source_of(cell)) == first.followed_by(second).source_of(cell)
+  }
 }

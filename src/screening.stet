@@ -3,9 +3,9 @@
 import server/attachments
 import ./calibration { recompression_distance }
 import ./distance_index { Radius }
-import ./fingerprint { Grid }
+import ./fingerprint { Fingerprint, Grid }
 import ./photo { Flag, Match, Photo, Retake }
-import ./pose { PosedPrints }
+import ./pose { Pose, PosedPrints, posing_changes_no_distance }
 import ./state { State, Visit }
 
 pub data Upload {
@@ -152,6 +152,31 @@ spec fn is_same_file(state: State, upload: Upload, id: Text) -> Bool {
 
 spec fn distance_to(state: State, upload: Upload, id: Text) -> Int {
   if state.index.prints.row(id) is some(print) { upload.poses.distance_to(print) } else { -1 }
+}
+
+// However an upload's grid is posed, each photo is as far from it, and is as much its match or its
+// original.
+pub proof fn posing_changes_no_finding(
+  state: State,
+  upload: Upload,
+  posed: Upload,
+  pose: Pose,
+  threshold: Radius,
+  id: Text,
+) {
+  require upload.poses == PosedPrints(upload.grid), posed.poses == PosedPrints(posed.grid)
+  require posed.grid == pose.applied_to(upload.grid)
+  require posed.visit_id == upload.visit_id, posed.file.sha256 == upload.file.sha256
+
+  claim distance_to(state, posed, id) == distance_to(state, upload, id)
+  claim is_match(state, posed, threshold, id) == is_match(state, upload, threshold, id)
+  claim is_retake_of(state, posed, threshold, id) == is_retake_of(state, upload, threshold, id)
+
+  prove every print: Fingerprint {
+    posed.poses.distance_to(print) == upload.poses.distance_to(print)
+  } by {
+    posing_changes_no_distance(upload.grid, pose, print)
+  }
 }
 
 // Returns the photo that was the answer when this file was sent for this visit before. That mustn't
