@@ -115,7 +115,7 @@ spec fn matching_ids(state: State, upload: Upload, threshold: Int) -> [Text] {
   state.photos.contents().keys().filter(id => is_match(state, upload, threshold, id))
 }
 
-spec fn is_true_match(state: State, upload: Upload, threshold: Int, found: Match) -> Bool {
+pub spec fn is_true_match(state: State, upload: Upload, threshold: Int, found: Match) -> Bool {
   is_match(state, upload, threshold, found.photo_id)
     and found.is_same_file == is_same_file(state, upload, found.photo_id)
     and found.distance == distance_to(state, upload, found.photo_id)
@@ -136,7 +136,7 @@ spec fn are_the_closest(state: State, upload: Upload, threshold: Int, listed: [M
     }
 }
 
-spec fn is_closer(state: State, upload: Upload, id: Text, other: Text) -> Bool {
+pub spec fn is_closer(state: State, upload: Upload, id: Text, other: Text) -> Bool {
   if is_same_file(state, upload, id) != is_same_file(state, upload, other) {
     return is_same_file(state, upload, id)
   }
@@ -145,7 +145,7 @@ spec fn is_closer(state: State, upload: Upload, id: Text, other: Text) -> Bool {
 }
 
 // Whether the upload's file is the photo `id`, or was answered as its look-alike.
-spec fn is_same_file(state: State, upload: Upload, id: Text) -> Bool {
+pub spec fn is_same_file(state: State, upload: Upload, id: Text) -> Bool {
   state.photos.row(id) is some(earlier)
     and state.has_answered(earlier.visit_id, upload.file.sha256, id)
 }

@@ -8,7 +8,9 @@ import ./paging { Listing, PageSize, Paging, WholeNumber }
 import ./photo { Match, Photo }
 import ./photo_views { similar_view, SimilarView }
 import ./pose { PosedPrints }
-import ./screening { all_matches, closeness, compare, Upload }
+import ./screening {
+  all_matches, closeness, compare, is_closer, is_same_file, is_true_match, Upload,
+}
 import ./state { database, State }
 
 pub fn add_routes(edit router: http.Router<Text>) {
@@ -45,9 +47,27 @@ fn list(
 
 // A trace compares a photo with the others as if it were arriving now.
 fn as_upload(state: State, id: Str) -> Upload {
+  claim state.photos.row(id) is some(photo)
+    and result.visit_id == photo.visit_id
+    and result.file.sha256 == photo.file.sha256
+  claim state.grids.row(id) is some(saved) and result.poses == PosedPrints(saved)
+
   Photo { visit_id, visit, file, media_type, .. } = state.photo(id)
   grid = state.grid(id)
   Upload { visit_id, visit, file, media_type, grid, poses: PosedPrints(grid) }
+}
+
+// Whether the photo `id` is another visit's, and is the same file or close enough in some pose.
+spec fn is_similar(state: State, traced: Upload, radius: Int, id: Text) -> Bool {
+  state.photos.row(id) is some(other)
+    and other.visit_id != traced.visit_id
+    and (is_same_file(state, traced, id) or state.index.is_similar(id, traced.poses, radius))
+}
+
+// Whether the photo `id` belongs after `last`. Ids are in order of time.
+spec fn follows(state: State, traced: Upload, last: Text?, id: Text) -> Bool {
+  before = last else return true
+  is_closer(state, traced, before, id) or (not is_closer(state, traced, id, before) and before < id)
 }
 
 // Lists the similar photos that come after the photo `after`, and gives the last one's id if there
@@ -59,13 +79,64 @@ fn page_of_similar(
   after: Text?,
   limit: PageSize,
 ) -> Listing<Match> {
-  own_photos = state.photos.all_with_key(it => it.visit, traced.visit_id).keys()
-  last_listed = after.map(id => compare(state, traced, id))
-  rest = all_matches(state, traced, radius)
-    .filter(found => not own_photos.has(found.photo_id))
-    .filter(found => last_listed is not some(last) or closeness(last) < closeness(found))
-    .sorted_by(closeness)
+  claim every found in result.items {
+    is_similar(state, traced, radius, found.photo_id)
+      and is_true_match(state, traced, radius, found)
+      and follows(state, traced, after, found.photo_id)
+  }
 
+  claim every at in 1..result.items.size {
+    follows(state, traced, result.items[at - 1].photo_id, result.items[at].photo_id)
+  }
+
+  claim result.items.size <= limit
+  claim if result.next is some(last) {
+    result.items.size == limit and result.items[limit - 1].photo_id == last
+  }
+
+  // Whatever this page leaves out belongs on an earlier one or a later one.
+  claim every id: Text {
+    if is_similar(state, traced, radius, id)
+        and follows(state, traced, after, id)
+        and not any found in result.items { found.photo_id == id } {
+      result.next is not none and follows(state, traced, result.next, id)
+    }
+  }
+
+  rest = similar_after(state, traced, radius, after)
   next = if rest.size > limit { some(copy rest[limit - 1].photo_id) } else { none }
   Listing { items: rest.first_items(limit), next }
+}
+
+fn similar_after(state: State, traced: Upload, radius: Radius, after: Text?) -> List<Match> {
+  claim every found in result {
+    is_similar(state, traced, radius, found.photo_id)
+      and is_true_match(state, traced, radius, found)
+      and follows(state, traced, after, found.photo_id)
+  }
+
+  claim every id: Text {
+    if is_similar(state, traced, radius, id) and follows(state, traced, after, id) {
+      any found in result { found.photo_id == id }
+    }
+  }
+
+  claim every i in 0..result.size {
+    every j in i + 1..result.size {
+      follows(state, traced, result[i].photo_id, result[j].photo_id)
+    }
+  }
+
+  own_photos = state.photos.all_with_key(it => it.visit, traced.visit_id).keys()
+  last_listed = after.map(id => compare(state, traced, id))
+  rest = all_matches(state, traced, radius).filter(found => {
+    not own_photos.has(found.photo_id)
+      and (last_listed is not some(last) or closeness(last) < closeness(found))
+  })
+
+  prove rest.all_distinct(found => found.photo_id)
+  sorted = rest.sorted_by(closeness)
+  prove sorted.all_distinct(found => found.photo_id)
+  prove every found in sorted { is_true_match(state, traced, radius, found) }
+  sorted
 }
