@@ -1,5 +1,5 @@
 // Tries the built server with what a simulation can't show: the largest picture and retake,
-// hundreds of copies of one picture, and a real kill.
+// hundreds of copies of one picture, the largest page of their trace, and a real kill.
 import exec
 import json { Json }
 import settings
@@ -11,6 +11,8 @@ data Made is Json { id: Text }
 data Photo is Json { id: Text, status: Text, serial: Int?, retake_of: Text? }
 data Photos is Json { items: List<Photo> }
 data Evidence is Json { match_count: Int }
+data Similar is Json { photo: Text }
+data Trace is Json { items: List<Similar>, next: Text? }
 
 const largest_picture = 20 << 20
 const copy_count = 300
@@ -91,10 +93,19 @@ fn main() {
   listed = agency.boss.get_json<Photos>("/hotels/{agency.hotel_id}/photos?after=1")
   if listed.items != [retake] or retake.serial != 2 { panic("the serials are lost") }
 
+  var copies = List<Similar>()
   for earlier_count in 2..=copy_count + 1 {
     flagged = agency.send(earlier_count + 1, jpeg(100 + earlier_count))
     evidence = agency.cleaner.get_json<Evidence>("/photos/{flagged.id}/evidence")
     if evidence.match_count != earlier_count { panic("the index missed a copy") }
+    copies.push(Similar { photo: flagged.id })
+  }
+
+  first = agency.boss.get_json<Trace>("/photos/{largest.id}/similar?limit=200")
+  cursor = first.next else panic("the trace ended early")
+  second = agency.boss.get_json<Trace>("/photos/{largest.id}/similar?limit=200&from={cursor}")
+  if first.items + second.items != copies or second.next is not none {
+    panic("the trace didn't give each copy once, in order")
   }
 
   // On Windows, :term is a kill.
