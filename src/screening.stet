@@ -207,10 +207,16 @@ pub fn retake_for(state: State, upload: Upload, threshold: Radius) -> Retake? {
   is_close =
     upload.poses.distance_to(state.print(original_id)) <= max(threshold, recompression_distance)
   if not is_close or original.status() == :rejected { return none }
-  if not answers_to_file(state, upload).is_empty() { return none }
+  if not is_unsent(state, upload) { return none }
 
   flagged_id = if original.status() == :accepted { none } else { original.flagged_id(original_id) }
   Retake { original_id, flagged_id }
+}
+
+fn is_unsent(state: State, upload: Upload) -> Bool {
+  claim result == is_new_file(state, upload)
+
+  answers_to_file(state, upload).is_empty()
 }
 
 // Ids are in order of time, so a tie goes to the earliest.
