@@ -2,7 +2,6 @@
 //
 // A fingerprint has the signs of 16 by 16 low frequencies of the grid's cosine transform. The usual
 // 64 bits would mostly describe a room's layout, which every room of its type shares.
-import arrays
 import codec
 import math { pi }
 
@@ -24,13 +23,16 @@ type Wave = [Weight; side]
 
 // The cosines of frequencies 1 to 16, as integers so that the sums are exact. Each adds up to 0, so
 // a fingerprint ignores brightness. Changing these would change what saved fingerprints mean.
-const waves: [Wave; frequency_count] = arrays.filled_by(at => wave(at + 1))
+const waves: List<Wave> = List.filled_by(frequency_count, at => wave(at + 1))
 
 fn wave(frequency: Int) -> Wave {
-  arrays.filled_by(x => {
+  var weights: Wave = [0; side]
+  for x in 0..side {
     angle = pi * F64((2 * x + 1) * frequency) / F64(2 * side)
-    (1024.0 * angle.cos()).round().to_int(-1024, 1024) else panic("a cosine is finite")
-  })
+    weights[x] = (1024.0 * angle.cos()).round().to_int(-1024, 1024) else panic("it's a cosine")
+  }
+
+  weights
 }
 
 pub fn Fingerprint.new(grid: Grid) -> Fingerprint {

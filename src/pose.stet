@@ -1,6 +1,5 @@
 // The eight ways to mirror and turn a grid, and the distance that allows for them.
-import arrays
-import ./fingerprint { Distance, distance, Fingerprint, Grid, side }
+import ./fingerprint { band_count, Distance, distance, Fingerprint, Grid, side }
 
 // A grid is mirrored left to right or not, and then turned clockwise. In a tie, the earlier wins.
 pub table Pose | is_mirrored: Bool | degrees: Int {
@@ -48,7 +47,9 @@ pub fn PosedPrints.new(grid: Grid) -> PosedPrints {
   claim every pose in Pose.all { result.in_pose(pose) == Fingerprint(pose.applied_to(grid)) }
   claim result.in_pose(:as_sent) == Fingerprint(grid)
 
-  PosedPrints { prints: arrays.map(Pose.all, pose => Fingerprint(pose.applied_to(grid))) }
+  var prints = [Fingerprint { bands: [0; band_count] }; pose_count]
+  for at, pose in Pose.all { prints[at] = Fingerprint(pose.applied_to(grid)) }
+  PosedPrints { prints }
 }
 
 pub fn PosedPrints.in_pose(self, pose: Pose) -> Fingerprint { @prints[Int(pose)] }
