@@ -79,21 +79,32 @@ pub proof fn posing_changes_no_distance(grid: Grid, first: Pose, other: Fingerpr
   claim PosedPrints(first.applied_to(grid)).distance_to(other)
     == PosedPrints(grid).distance_to(other)
 
-  prove every second in Pose.all {
-    second.applied_to(first.applied_to(grid)) == first.followed_by(second).applied_to(grid)
-  } by {
-    poses_combine(grid, first, second)
-  }
+  // Each one's closest pose is also a pose of the other.
+  spec (upright, posed) = (PosedPrints(grid), PosedPrints(first.applied_to(grid)))
+  spec (best, posed_best) = (upright.closest_pose(other), posed.closest_pose(other))
+  prints_combine(grid, first, posed_best)
+  prints_combine(grid, first, first.leading_to(best))
+  prove upright.distance_to(other) <= posed.distance_to(other)
+  prove posed.in_pose(first.leading_to(best)) == upright.in_pose(best)
+}
 
-  prove every pose in Pose.all {
-    any second in Pose.all { first.followed_by(second) == pose }
-  }
+spec fn Pose.leading_to(self, goal: Pose) -> Pose {
+  claim @followed_by(result) == goal
+
+  Pose.all.first_where(second => @followed_by(second) == goal) else :as_sent
 }
 
 // Mirroring reverses any turn that came before it.
 spec fn Pose.followed_by(self, second: Pose) -> Pose {
   turned = if second.is_mirrored { 360 - @degrees } else { @degrees }
   Pose.all[4 * Int(@is_mirrored != second.is_mirrored) + (turned + second.degrees) % 360 / 90]
+}
+
+proof fn prints_combine(grid: Grid, first: Pose, second: Pose) {
+  claim PosedPrints(first.applied_to(grid)).in_pose(second)
+    == PosedPrints(grid).in_pose(first.followed_by(second))
+
+  poses_combine(grid, first, second)
 }
 
 proof fn poses_combine(grid: Grid, first: Pose, second: Pose) {
