@@ -84,8 +84,6 @@ pub proof fn posing_changes_no_distance(grid: Grid, first: Pose, other: Fingerpr
   spec (best, posed_best) = (upright.closest_pose(other), posed.closest_pose(other))
   prints_combine(grid, first, posed_best)
   prints_combine(grid, first, first.leading_to(best))
-  prove upright.distance_to(other) <= posed.distance_to(other)
-  prove posed.in_pose(first.leading_to(best)) == upright.in_pose(best)
 }
 
 spec fn Pose.leading_to(self, goal: Pose) -> Pose {
