@@ -1,7 +1,8 @@
 # Notes
 
 ## Open questions
-None.
+- Should a visit's new cleaner see the pictures that were sent before the handover? The ticket doesn't say. For now they do, with any evidence, since their own upload can be a retry or a retake of one.
+- Should a former cleaner's retry get 404? For now it gets its photo, since rule 2 says that it's still a retry, and it adds no picture.
 
 ## Rules that must always hold
 1. Flags and tracing find exactly what comparing every picture in all eight poses would.
@@ -16,12 +17,20 @@ None.
 10. Mirroring or turning an upload's grid never changes the status that it gets, what it's a retake of, or its matches and their distances.
 11. A trace's pages give each similar picture once, and one that arrives meanwhile makes them repeat or skip no other.
 12. Only supervisors trace, and tracing changes nothing.
+13. A visit has one cleaner at a time, and only that cleaner can add a picture to it.
+14. Only a supervisor changes a visit's cleaner, and nothing else about a visit ever changes.
+15. No two visits have the same room, day, round and cleaner.
+16. A handover changes no status, serial or threshold.
 
 ## Other rules
 - One server is for one agency, and every supervisor serves all of its hotels.
 - Supervisors set and reset the passwords of cleaners and hotels, and the admin those of supervisors, so they could log in as them.
 - Nothing is ever deleted. An account can be disabled.
-- A visit never changes. To send another cleaner, schedule another visit. Scheduling the same room, day, round and cleaner again returns the first.
+- Scheduling a room, day and round for a cleaner who has that visit returns it, even if it was handed to them. For its former cleaner, that makes a new visit.
+- A visit can be handed over at any time, and back again, even from a disabled cleaner. An unknown visit gets 404 whoever is named, and naming a disabled cleaner gets 400 even if they have the visit.
+- A picture stays its sender's. After a handover they still see it, and the evidence that it links to, even if that's another cleaner's flag. They no longer see the visit or its other pictures, nor its hotel unless they have another visit there.
+- A cleaner sees all the pictures of a visit that they have now, and their evidence. Their `GET /photos` lists just the ones that they sent.
+- A file that's kept as a former cleaner's photo is a retry for them and for the visit's cleaner. Any other picture from a former cleaner gets 404, even one that was on its way during the handover.
 - A room's new type applies to visits that are scheduled afterward.
 - A visit takes up to 50 pictures, counting retakes, at any time. Each shows when it was uploaded.
 - A file that an earlier release answered as a look-alike still gets that photo, with its status, and counts as sent. Only its hash was kept, so an altered copy of one is compared with the kept pictures alone.
