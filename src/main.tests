@@ -92,6 +92,7 @@ fn set_up_customer(name: Str) -> Customer {
       "PUT /hotels/:id/rooms/:number",
       "/hotels/:id/thresholds",
       "POST /visits",
+      "/visits/:id/cleaner",
       "/photos/:id/verdict",
       "/photos/:id/similar",
     ],

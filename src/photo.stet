@@ -5,7 +5,8 @@ import ./fingerprint { Distance }
 import ./pose { Pose }
 import ./state { Visit }
 
-// It has a copy of its visit, which never changes, so that it can be indexed by the visit's fields.
+// It has a copy of its visit as that was then, so that it can be indexed by the visit's fields. A
+// handover leaves the copy alone, so its cleaner is the one who sent the photo.
 pub data Photo {
   visit_id: Text,
   visit: Visit,

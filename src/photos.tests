@@ -1,6 +1,6 @@
 import server/scenarios { kill, start }
 import ./samples { print_of }
-import ./scenes { add_site, add_visit, jpeg, send, with_grid, with_server }
+import ./scenes { add_site, add_visit, jpeg, listed, send, with_grid, with_server }
 
 test "a hotel downloads the picture that was sent, even after a crash" with scenarios {
   with_server(() => {
@@ -82,8 +82,3 @@ test "a verdict moves a picture from the supervisor's queue to the hotel's list"
 }
 
 fn ids(sent: [scenarios.Reply]) -> List<Text> { sent.map(reply => reply.text_at("id")) }
-
-fn listed(client: scenarios.TestClient, path: Str) -> List<Text> {
-  page = client.get(path)
-  List.filled_by(page.int_at("items.size"), at => page.text_at("items.{at}.id"))
-}

@@ -53,6 +53,26 @@ pub fn add_visit(site: Site, round: Int) -> Text {
   try_schedule(site, "2027-03-01", round).text_at("id")
 }
 
+// Returns the same site, as a new cleaner has it.
+pub fn add_cleaner(site: Site, name: Str) -> Site {
+  cleaner_id = add_account(site.boss, name, "cleaner").text_at("id")
+  Site { ..site, cleaner: log_in(name), cleaner_id }
+}
+
+pub fn try_hand_over(by: TestClient, visit: Str, cleaner_id: Str) -> Reply {
+  by.put("/visits/{visit}/cleaner", json.object().put("cleaner", cleaner_id).finish())
+}
+
+pub fn hand_to(site: Site, visit: Str) {
+  expect try_hand_over(site.boss, visit, site.cleaner_id).status() == 200
+}
+
+// Returns the ids on a list's first page.
+pub fn listed(client: TestClient, path: Str) -> List<Text> {
+  page = client.get(path)
+  List.filled_by(page.int_at("items.size"), at => page.text_at("items.{at}.id"))
+}
+
 // A file that starts as a JPEG does.
 pub fn jpeg(content: Str) -> List<u8> {
   start: List<u8> = [0xff, 0xd8, 0xff, 0xe0, 0, 16, 'J', 'F', 'I', 'F', 0]

@@ -26,7 +26,8 @@ pub data Room { room_type: Name }
 // Tells apart the cleanings of one room on one day.
 pub type Round = Int where 1 <= it
 
-// One cleaning of one room. It keeps the type that the room had when it was scheduled.
+// One cleaning of one room. It keeps the type that the room had when it was scheduled, and only its
+// cleaner can change.
 pub data Visit { hotel: Text, room: Text, room_type: Text, day: Date, round: Round, cleaner: Text }
 
 pub fn Visit.type_key(self) -> (Text, Text) { (@hotel, @room_type) }
@@ -210,9 +211,15 @@ pub State is saved_state.Stored {
       tx.keeps_rule("only a supervisor sets up the work", set_up_by_supervisor)
     proved require kept_set_up_by_supervisor
 
-    visits_are_fixed = visits.all_old_rows(before.visits, _ => false)
-    kept_visits_are_fixed = tx.keeps_rule("a visit never changes", visits_are_fixed)
-    proved require kept_visits_are_fixed
+    only_handed_over = visits.all_changes(before.visits, (_, was, now) => match (was, now) {
+      (none, _) => true
+      (some(former), some(handed)) => Visit { ..handed, cleaner: former.cleaner } == former
+      (some(_), none) => false
+    })
+
+    kept_only_handed_over =
+      tx.keeps_rule("all that changes in a visit is its cleaner", only_handed_over)
+    proved require kept_only_handed_over
 
     sent_by_cleaner = photos.all_changes(before.photos, (_, was, now) => match (was, now) {
       (none, some(new)) => visits.get(new.visit_id) == new.visit and new.visit.cleaner == tx.user_id

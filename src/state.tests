@@ -71,16 +71,32 @@ test "only a supervisor sets up the work" {
   })) == may
 }
 
-test "a visit never changes" {
-  expect not is_allowed("sue", state => state.visits.put("visit", Visit {
-    ..double_room_visit(),
-    round: 2,
-  }))
+test "only a supervisor changes a visit's cleaner" {
+  (user, may) = each(("sue", true), ("ann", false), ("bob", false))
+  handed = Visit { ..double_room_visit(), cleaner: "bob" }
+  expect is_allowed(user, state => state.visits.put("visit", handed)) == may
+}
+
+test "all that changes in a visit is its cleaner" {
+  visit = Visit { ..double_room_visit(), cleaner: each("ann", "bob") }
+  for changed in [
+    Visit { ..visit, hotel: "savoy" },
+    Visit { ..visit, room: "102" },
+    Visit { ..visit, room_type: "suite" },
+    Visit { ..visit, day: visit.day.plus_days(1) else panic("it has a next day") },
+    Visit { ..visit, round: 2 },
+  ] {
+    expect not is_allowed("sue", state => state.visits.put("visit", changed))
+  }
+
+  expect not is_allowed("sue", state => state.visits.remove("visit"))
 }
 
 test "only a visit's cleaner sends its pictures" {
   expect is_allowed("ann", state => state.add("new", flagged()))
   expect not is_allowed("sue", state => state.add("new", flagged()))
+  bobs = Photo { ..flagged(), visit: Visit { ..double_room_visit(), cleaner: "bob" } }
+  expect not is_allowed("bob", state => state.add("new", bobs))
   expect not is_allowed("ann", state => state.add("new", Photo { ..flagged(), visit_id: "other" }))
 }
 

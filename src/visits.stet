@@ -3,14 +3,16 @@ import error
 import json { Json }
 import time { Date }
 import server/http { Created, Reply, Request, Response, SignedIn, Staff }
+import server/saved_state { Tx }
 import server/verbs { Verbs }
 import ./access
 import ./paging { listing, Listing, PageSize }
-import ./state { database, Name, Round, Visit }
+import ./state { database, Name, Round, State, Visit }
 
 pub fn add_routes(edit router: http.Router<Text>) {
   router.write("POST /visits", schedule)
   router.read("GET /visits", list)
+  router.write("PUT /visits/:id/cleaner", put_cleaner)
 }
 
 data VisitView is Json {
@@ -28,6 +30,11 @@ fn view(id: Str, visit: Visit) -> VisitView {
   VisitView { id, hotel, room, room_type, day, round, cleaner }
 }
 
+fn check_cleaner(state: State, tx: Tx, id: Str) {
+  is_working = state.accounts.get(id) == some(:cleaner) and tx.members.get(id)?.disabled == false
+  error.check(is_working, "no such cleaner works here", code: "unknown_cleaner")
+}
+
 data NewVisit is Json { hotel: Name, room: Name, day: Date, round: Round = 1, cleaner: Name }
 
 // Scheduling a visit again returns the first one. A duplicate would make an honest picture that was
@@ -37,9 +44,7 @@ fn schedule(caller: Staff<Text>, request: Request, new: NewVisit) -> Response {
   database.write(request, caller, (state, tx) => {
     room_type = state.rooms.get((hotel, room))?.room_type
       else fail error.bad_request("that hotel has no such room", code: "unknown_room")
-    is_working =
-      state.accounts.get(cleaner) == some(:cleaner) and tx.members.get(cleaner)?.disabled == false
-    error.check(is_working, "no such cleaner works here", code: "unknown_cleaner")
+    check_cleaner(state, tx, cleaner)
 
     visit = Visit { hotel, room, room_type, day, round, cleaner }
     if state.visits.find(it => it.slot, visit.slot()) is some((first_id, first)) {
@@ -50,6 +55,25 @@ fn schedule(caller: Staff<Text>, request: Request, new: NewVisit) -> Response {
     state.visits.insert(id, visit)
     Created(view(id, visit)).respond()
   })
+}
+
+data Handover is Json { cleaner: Text }
+
+fn put_cleaner(caller: Staff<Text>, request: Request, id: Str, handover: Handover) -> Response {
+  database.write(request, caller, (state, tx) => {
+    http.json_of(200, view(id, hand_over(edit state, tx, id, handover.cleaner)))
+  })
+}
+
+fn hand_over(edit state: State, tx: Tx, id: Str, cleaner: Str) -> Visit {
+  visit = Visit { ..error.found(state.visits.get(id)), cleaner }
+  check_cleaner(state, tx, cleaner)
+  if state.visits.find(it => it.slot, visit.slot()) is some((other_id, _)) and other_id != id {
+    fail error.conflict("that cleaner already has such a visit", code: "already_scheduled")
+  }
+
+  state.visits.put(id, visit)
+  visit
 }
 
 data Wanted is http.Query { since: Date?, from: Text = "", limit: PageSize = 50 }

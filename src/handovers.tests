@@ -1,0 +1,124 @@
+// Handing a visit to another cleaner.
+import server/scenarios { kill, Reply, start }
+import ./samples { print_of }
+import ./scenes {
+  add_account, add_cleaner, add_site, add_visit, hand_to, jpeg, listed, send, Site, try_hand_over,
+  try_schedule, with_server,
+}
+
+// Ann has the visit, which is for Astor's room 101 on 2027-03-01, round 1.
+data Crew { ann: Site, bob: Site, cy: Site, visit: Text }
+
+fn with_crew(scene: fn(Crew)) {
+  with_server(() => {
+    ann = add_site("astor")
+    (bob, cy) = (add_cleaner(ann, "bob"), add_cleaner(ann, "cy"))
+    scene(Crew { ann, bob, cy, visit: add_visit(ann, 1) })
+  })
+}
+
+fn visits_of(site: Site) -> List<Text> { listed(site.cleaner, "/visits") }
+
+fn disable(site: Site) {
+  expect site.boss.put("/accounts/{site.cleaner_id}/disabled", `{"disabled":true}`).status() == 204
+}
+
+fn refusal(reply: Reply) -> (Int, Text) { (reply.status(), reply.text_at("error")) }
+
+test "a visit moves to its new cleaner, for everyone and for good" with scenarios {
+  with_crew(Crew { ann, bob, visit, .. } => {
+    before = ann.boss.get("/visits").json_at("items.0")
+    handed = try_hand_over(ann.boss, visit, bob.cleaner_id)
+    expect handed.status() == 200 and handed.text_at("cleaner") == bob.cleaner_id
+    expect handed.body == before.replace(ann.cleaner_id, bob.cleaner_id)
+
+    expect visits_of(ann).is_empty() and listed(ann.cleaner, "/hotels").is_empty()
+    for client in [bob.cleaner, ann.desk, ann.boss] {
+      expect client.get("/visits").json_at("items") == "[{handed.body}]"
+    }
+
+    expect listed(bob.cleaner, "/hotels") == [bob.hotel]
+    expect bob.cleaner.get("/hotels/{bob.hotel}/rooms").text_at("items.0.number") == "101"
+    expect send(ann, visit, "a", print_of(1)).status() == 404
+    b = send(bob, visit, "b", print_of(2))
+    expect b.text_at("status") == "accepted" and b.int_at("serial") == 1
+
+    kill()
+    start([])
+    expect visits_of(bob) == [visit] and visits_of(ann).is_empty()
+  })
+}
+
+test "a hotel gets both cleaners' pictures, for the one visit" with scenarios {
+  with_crew(Crew { ann, bob, visit, .. } => {
+    a = send(ann, visit, "a", print_of(1))
+    expect a.text_at("status") == "accepted" and a.int_at("serial") == 1
+    hand_to(bob, visit)
+    b = send(bob, visit, "b", print_of(2))
+    expect b.text_at("status") == "accepted" and b.int_at("serial") == 2
+
+    page = ann.desk.get("/hotels/{ann.hotel}/photos?after=0")
+    expect page.int_at("items.size") == 2
+    for at, content in ["a", "b"] {
+      expect page.text_at("items.{at}.visit") == visit
+      expect ann.desk.get(page.text_at("items.{at}.picture")).bytes() == jpeg(content)
+    }
+  })
+}
+
+test "a visit can be handed over again and again, and back" with scenarios {
+  with_crew(Crew { ann, bob, cy, visit } => {
+    for site in [bob, bob, cy, ann] { hand_to(site, visit) }
+    expect visits_of(bob).is_empty() and visits_of(cy).is_empty() and visits_of(ann) == [visit]
+    expect send(cy, visit, "a", print_of(1)).status() == 404
+    expect send(ann, visit, "b", print_of(2)).text_at("status") == "accepted"
+  })
+}
+
+test "no cleaner gets two visits for one room, day and round" with scenarios {
+  with_crew(Crew { ann, bob, cy, visit } => {
+    hand_to(bob, visit)
+    bobs = try_schedule(bob, "2027-03-01")
+    expect bobs.status() == 200 and bobs.text_at("id") == visit
+    anns = try_schedule(ann, "2027-03-01")
+    expect anns.status() == 201 and anns.text_at("id") != visit
+
+    expect refusal(try_hand_over(ann.boss, visit, ann.cleaner_id)) == (409, "already_scheduled")
+    expect visits_of(bob) == [visit]
+    _ = add_visit(cy, 2)
+    hand_to(cy, visit)
+  })
+}
+
+test "a handover needs a supervisor, a real visit and a working cleaner" with scenarios {
+  with_crew(Crew { ann, bob, cy, visit } => {
+    disable(cy)
+    desk_id = add_account(ann.boss, "night-desk", "hotel", ann.hotel).text_at("id")
+    sue_id = add_account(ann.boss, "sue", "supervisor").text_at("id")
+    for id in [cy.cleaner_id, desk_id, sue_id, "nobody", "", "x".repeat(60_000)] {
+      expect refusal(try_hand_over(ann.boss, visit, id)) == (400, "unknown_cleaner")
+    }
+
+    for client in [ann.cleaner, bob.cleaner, ann.desk] {
+      for id in [visit, "unknown"] {
+        expect try_hand_over(client, id, bob.cleaner_id).status() == 403
+      }
+    }
+
+    for id in [bob.cleaner_id, "nobody"] {
+      expect try_hand_over(ann.boss, "unknown", id).status() == 404
+    }
+
+    expect visits_of(ann) == [visit]
+    disable(ann)
+    expect refusal(try_hand_over(ann.boss, visit, ann.cleaner_id)) == (400, "unknown_cleaner")
+    hand_to(bob, visit)
+  })
+}
+
+test "a visit keeps its room type when it's handed over" with scenarios {
+  with_crew(Crew { bob, visit, .. } => {
+    expect bob.boss.put("/hotels/{bob.hotel}/rooms/101", `{"room_type":"suite"}`).status() == 200
+    expect try_hand_over(bob.boss, visit, bob.cleaner_id).text_at("room_type") == "double"
+  })
+}
