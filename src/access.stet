@@ -85,44 +85,79 @@ pub fn photo_to_trace(state: State, role: Int, id: Str) -> Photo {
   error.found(state.photos.get(id))
 }
 
-pub fn Viewer.may_see_photo(self, photo: Photo) -> Bool {
-  @may_see_visit(photo.visit) and (self is not :hotel(_) or photo.status() == :accepted)
+// A visit's new cleaner sees its earlier photos, since an upload may be a retry or a retake of one.
+pub fn Viewer.may_see_photo(self, state: State, photo: Photo) -> Bool {
+  match self {
+    :supervisor => true
+    :cleaner(id) => photo.sender() == id or state.visits.get(photo.visit_id)?.cleaner == id
+    :hotel(id) => photo.visit.hotel == id and photo.status() == :accepted
+  }
+}
+
+// Whether the cleaner sent the photo, or has its visit now.
+pub spec fn is_cleaners_own(state: State, cleaner: Text, saved: Photo) -> Bool {
+  saved.visit.cleaner == cleaner or state.visits.row(saved.visit_id)?.cleaner == cleaner
 }
 
 pub fn photo(state: State, viewer: Viewer, id: Str) -> Photo {
   claim succeeds
     == (state.photos.row(id) is some(saved) and match viewer {
       :supervisor => true
-      :cleaner(cleaner) => saved.visit.cleaner == cleaner
+      :cleaner(cleaner) => is_cleaners_own(state, cleaner, saved)
       :hotel(own) => saved.visit.hotel == own and saved.status() == :accepted
     })
 
   claim if succeeds { state.photos.row(id) == result }
 
   found = error.found(state.photos.get(id))
-  if not viewer.may_see_photo(found) { fail error.not_found() }
+  if not viewer.may_see_photo(state, found) { fail error.not_found() }
   found
 }
 
 // A hotel isn't told that a picture was ever in doubt, or that it's a retake.
 pub fn Viewer.may_see_flags(self) -> Bool { self is not :hotel(_) }
 
+// A retake can wait on another cleaner's flag, and its sender needs that after a handover too.
+fn Viewer.sent_retake_held_by(self, state: State, flagged_id: Str, flagged: Photo) -> Bool {
+  :cleaner(id) = self else return false
+  state.photos
+    .all_with_key(it => it.visit, flagged.visit_id)
+    .values()
+    .any(other => other.sender() == id and other.retake?.flagged_id == flagged_id)
+}
+
+spec fn is_entitled_to_flag(state: State, viewer: Viewer, id: Text, flagged: Photo) -> Bool {
+  match viewer {
+    :supervisor => true
+    :cleaner(cleaner) => is_cleaners_own(state, cleaner, flagged) or any other_id: Text {
+      state.photos.row(other_id) is some(other)
+        and other.visit_id == flagged.visit_id
+        and other.visit.cleaner == cleaner
+        and other.retake?.flagged_id == id
+    }
+    :hotel(_) => false
+  }
+}
+
 pub fn flag(state: State, viewer: Viewer, id: Str) -> Flag {
   claim succeeds
     == (state.photos.row(id) is some(saved)
       and saved.flag is not none
-      and (viewer == :supervisor or viewer == :cleaner(saved.visit.cleaner)))
+      and is_entitled_to_flag(state, viewer, id, saved))
   claim if succeeds { state.photos.row(id) is some(saved) and saved.flag == result }
 
   if not viewer.may_see_flags() { fail error.not_found() }
-  error.found(photo(state, viewer, id).flag)
+  found = error.found(state.photos.get(id))
+  may_see = viewer.may_see_photo(state, found) or viewer.sent_retake_held_by(state, id, found)
+  if not may_see { fail error.not_found() }
+  error.found(found.flag)
 }
 
-// A flag opens the earlier pictures that it lists to its cleaner, whoever sent them.
+// A flag opens the earlier pictures that it lists to whoever may see it, whoever sent them.
 pub fn matched_photo(state: State, viewer: Viewer, flagged_id: Str, earlier_id: Str) -> Photo {
   claim succeeds
     == (state.photos.row(flagged_id) is some(flagged)
-      and (viewer == :supervisor or viewer == :cleaner(flagged.visit.cleaner))
+      and is_entitled_to_flag(state, viewer, flagged_id, flagged)
       and flagged.flag is some(raised)
       and any found in raised.matches { found.photo_id == earlier_id })
   claim if succeeds { state.photos.row(earlier_id) == result }

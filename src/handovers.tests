@@ -1,9 +1,9 @@
 // Handing a visit to another cleaner.
 import server/scenarios { kill, Reply, start }
-import ./samples { print_of }
+import ./samples { flipped, print_of }
 import ./scenes {
-  add_account, add_cleaner, add_site, add_visit, hand_to, jpeg, listed, send, Site, try_hand_over,
-  try_schedule, with_server,
+  add_account, add_cleaner, add_site, add_visit, give_verdict, hand_to, jpeg, listed, send, Site,
+  try_hand_over, try_schedule, with_server,
 }
 
 // Ann has the visit, which is for Astor's room 101 on 2027-03-01, round 1.
@@ -120,5 +120,82 @@ test "a visit keeps its room type when it's handed over" with scenarios {
   with_crew(Crew { bob, visit, .. } => {
     expect bob.boss.put("/hotels/{bob.hotel}/rooms/101", `{"room_type":"suite"}`).status() == 200
     expect try_hand_over(bob.boss, visit, bob.cleaner_id).text_at("room_type") == "double"
+  })
+}
+
+// `photo` is the reply to an upload. Returns the statuses of its details and its file.
+fn photo_statuses(site: Site, photo: Reply) -> List<Int> {
+  ["/photos/{photo.text_at("id")}", photo.text_at("picture")].map(
+    path => site.cleaner.get(path).status()
+  )
+}
+
+// Returns the statuses of the evidence that it links to, and of the first picture in that.
+fn evidence_statuses(site: Site, photo: Reply) -> List<Int> {
+  link = photo.text_at("evidence")
+  [link, site.boss.get(link).text_at("matches.0.picture")].map(
+    path => site.cleaner.get(path).status()
+  )
+}
+
+// Ann sends another hotel's picture, "a", for the visit.
+fn send_flagged(ann: Site, visit: Str) -> Reply {
+  savoy = add_site("savoy")
+  _ = send(savoy, add_visit(savoy, 1), "original", print_of(1))
+  flagged = send(ann, visit, "a", print_of(1))
+  expect flagged.text_at("status") == "under_review"
+  flagged
+}
+
+test "a former cleaner still sees why their picture was flagged, and no later picture"
+    with scenarios {
+  with_crew(Crew { ann, bob, visit, .. } => {
+    a = send_flagged(ann, visit)
+    evidence = ann.cleaner.get(a.text_at("evidence"))
+    hand_to(bob, visit)
+    expect photo_statuses(ann, a) == [200, 200] and evidence_statuses(ann, a) == [200, 200]
+    expect ann.cleaner.get(a.text_at("evidence")).body == evidence.body
+    expect listed(ann.cleaner, "/photos?status=under_review") == [a.text_at("id")]
+
+    _ = give_verdict(ann.boss, a, "reused")
+    expect listed(ann.cleaner, "/photos?status=rejected") == [a.text_at("id")]
+    b = send(bob, visit, "b", flipped(print_of(1), 2))
+    expect photo_statuses(ann, b) == [404, 404] and evidence_statuses(ann, b) == [404, 404]
+    expect listed(ann.cleaner, "/photos?status=under_review").is_empty()
+    expect ann.cleaner.get("/visits/{visit}/photos").status() == 404
+  })
+}
+
+test "a cleaner sees a visit's earlier pictures for as long as they have it" with scenarios {
+  with_crew(Crew { ann, bob, cy, visit } => {
+    a = send_flagged(ann, visit)
+    hand_to(bob, visit)
+    again = send(bob, visit, "a", print_of(1))
+    expect again.status() == 200 and again.body == a.body
+    expect photo_statuses(bob, a) == [200, 200] and evidence_statuses(bob, a) == [200, 200]
+    b = send(bob, visit, "b", print_of(2))
+    expect listed(bob.cleaner, "/visits/{visit}/photos") == [a.text_at("id"), b.text_at("id")]
+    expect listed(bob.cleaner, "/photos?status=under_review").is_empty()
+
+    hand_to(cy, visit)
+    expect photo_statuses(bob, a) == [404, 404] and evidence_statuses(bob, a) == [404, 404]
+  })
+}
+
+test "a retake's sender keeps its evidence, even if that's another cleaner's flag" with scenarios {
+  with_crew(Crew { ann, bob, cy, visit } => {
+    a = send_flagged(ann, visit)
+    hand_to(bob, visit)
+    b = send(bob, visit, "b", flipped(print_of(1), 2))
+    expect b.text_at("retake_of") == a.text_at("id")
+    expect b.text_at("evidence") == a.text_at("evidence")
+
+    hand_to(cy, visit)
+    expect photo_statuses(bob, b) == [200, 200] and evidence_statuses(bob, b) == [200, 200]
+    expect photo_statuses(bob, a) == [404, 404]
+
+    // Bob's retake opens it to nobody else.
+    hand_to(ann, visit)
+    expect evidence_statuses(cy, b) == [404, 404]
   })
 }

@@ -18,6 +18,8 @@ pub data Photo {
   serial: Serial? = none,
 } where flag is none or retake is none
 
+pub fn Photo.sender(self) -> Str { @visit.cleaner }
+
 // A hotel's pictures are numbered in the order that they're accepted.
 pub type Serial = Int where 1 <= it
 

@@ -89,7 +89,9 @@ fn page_of_visit(state: State, viewer: Viewer, id: Str, paging: Paging) -> Listi
 
   _ = access.visit(state, viewer, id)
   photos = state.photos.all_with_key(it => it.visit, id)
-  listing(photos.page(paging.from, paging.limit, (key, photo) => view_if_seen(viewer, key, photo)))
+  listing(
+    photos.page(paging.from, paging.limit, (key, photo) => view_if_seen(state, viewer, key, photo))
+  )
 }
 
 data After is http.Query { after: WholeNumber = "0" }
@@ -150,7 +152,7 @@ fn page_of_hotel(
     }
   }
 
-  items = page.items.filter_map(id => view_if_seen(viewer, id, state.photo(id)))
+  items = page.items.filter_map(id => view_if_seen(state, viewer, id, state.photo(id)))
   Listing { items, next: page.next }
 }
 
@@ -165,19 +167,22 @@ fn list(caller: SignedIn<Text>, request: Request, wanted: Wanted) -> Listing<Pho
   database.read(request, state => page_of_wanted(state, access.viewer_for(state, caller), wanted))
 }
 
-// Lists the viewer's photos in order of their visits' days.
+// Lists the viewer's photos in order of their visits' days. A cleaner's are those that they sent.
 fn page_of_wanted(state: State, viewer: Viewer, wanted: Wanted) -> Listing<PhotoView> {
   claim every item in result.items { is_fit_to_list(state, viewer, item) }
 
   (audience, status) = (viewer.audience(), wanted.status.name)
   var photos = state.photos.all_by(it => it.audience).under((audience, status))
   if wanted.since is some(day) { photos = photos.from((audience, status, day)) }
-  listing(photos.page(wanted.from, wanted.limit, (id, photo) => view_if_seen(viewer, id, photo)))
+  listing(
+    photos.page(wanted.from, wanted.limit, (id, photo) => view_if_seen(state, viewer, id, photo))
+  )
 }
 
 spec fn is_fit_to_list(state: State, viewer: Viewer, item: PhotoView) -> Bool {
   state.photos.row(item.id) is some(photo)
-    and is_viewers_own(viewer, photo.visit)
+    and (is_viewers_own(viewer, photo.visit)
+      or (viewer is :cleaner(id) and access.is_cleaners_own(state, id, photo)))
     and if viewer is :hotel(_) {
       photo.status() == :accepted
         and item.evidence is none
@@ -190,8 +195,8 @@ spec fn is_viewers_own(viewer: Viewer, visit: Visit) -> Bool {
   viewer == :supervisor or viewer == :cleaner(visit.cleaner) or viewer == :hotel(visit.hotel)
 }
 
-fn view_if_seen(viewer: Viewer, id: Str, photo: Photo) -> PhotoView? {
-  if viewer.may_see_photo(photo) { photo_view(viewer, id, photo) } else { none }
+fn view_if_seen(state: State, viewer: Viewer, id: Str, photo: Photo) -> PhotoView? {
+  if viewer.may_see_photo(state, photo) { photo_view(viewer, id, photo) } else { none }
 }
 
 fn show(caller: SignedIn<Text>, request: Request, id: Str) -> PhotoView {
