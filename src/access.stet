@@ -4,6 +4,7 @@ import error
 import server/http { SignedIn }
 import server/saved_state { Tx }
 import ./photo { Flag, Photo }
+import ./screening { Upload }
 import ./state { Hotel, State, supervisor_role, supervisors, Visit }
 
 // Who is asking, with the cleaner's or the hotel's id.
@@ -68,8 +69,21 @@ pub fn visit(state: State, viewer: Viewer, id: Str) -> Visit {
   found
 }
 
+// A former cleaner who sent a photo may be retrying it, which can't be told until the file has
+// arrived. So call `check_upload` then.
 pub fn visit_to_photograph(state: State, tx: Tx, id: Str) -> Visit {
-  visit(state, :cleaner(tx.user_id), id)
+  found = error.found(state.visits.get(id))
+  may_send = found.cleaner == tx.user_id
+    or state.photos.all_with_key(it => it.visit, id).values().any(it => it.sender() == tx.user_id)
+  if not may_send { fail error.not_found() }
+  found
+}
+
+// Anyone but the visit's cleaner can only retry a photo of their own.
+pub fn check_upload(state: State, tx: Tx, upload: Upload) {
+  if upload.visit.cleaner == tx.user_id { return }
+  first = error.found(screening.earlier_answer(state, upload))
+  if state.photo(first).sender() != tx.user_id { fail error.not_found() }
 }
 
 pub fn photo_to_judge(state: State, tx: Tx, id: Str) -> Photo {

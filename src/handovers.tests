@@ -1,4 +1,5 @@
 // Handing a visit to another cleaner.
+import tasks
 import server/scenarios { kill, Reply, start }
 import ./samples { flipped, print_of }
 import ./scenes {
@@ -197,5 +198,49 @@ test "a retake's sender keeps its evidence, even if that's another cleaner's fla
     // Bob's retake opens it to nobody else.
     hand_to(ann, visit)
     expect evidence_statuses(cy, b) == [404, 404]
+  })
+}
+
+test "a former cleaner can retry their own picture, and send no other" with scenarios {
+  with_crew(Crew { ann, bob, cy, visit } => {
+    a = send_flagged(ann, visit)
+    hand_to(bob, visit)
+    b = send(bob, visit, "b", print_of(2))
+    again = send(ann, visit, "a", print_of(1))
+    expect again.status() == 200 and again.body == a.body
+
+    // These are a new picture, a retake, Bob's picture, and Ann's from someone who never had it.
+    unknown = send(ann, "unknown", "a", print_of(1))
+    for (site, content, seed) in [(ann, "c", 3), (ann, "c", 1), (ann, "b", 2), (cy, "a", 1)] {
+      refused = send(site, visit, content, print_of(seed))
+      expect refused.status() == 404 and refused.body == unknown.body
+    }
+
+    expect listed(ann.boss, "/visits/{visit}/photos") == [a.text_at("id"), b.text_at("id")]
+  })
+}
+
+test "a full visit is still full after a handover, and still takes retries" with scenarios {
+  with_crew(Crew { ann, bob, visit, .. } => {
+    sent = List.filled_by(50, at => send(ann, visit, "{at}", print_of(1)))
+    hand_to(bob, visit)
+    expect refusal(send(bob, visit, "50", print_of(2))) == (409, "too_many_photos")
+    expect send(ann, visit, "50", print_of(2)).status() == 404
+    for site in [ann, bob] {
+      expect send(site, visit, "49", print_of(1)).body == sent[49].body
+    }
+  })
+}
+
+test "a picture that's on its way during a handover isn't added" with scenarios {
+  with_crew(Crew { ann, bob, visit, .. } => {
+    slow = Site { ..ann, cleaner: ann.cleaner.with_slow_body(10s) }
+    statuses = tasks.map_index(2, at => {
+      if at == 0 { return send(slow, visit, "a", print_of(1)).status() }
+      scenarios.wait(5s)
+      try_hand_over(ann.boss, visit, bob.cleaner_id).status()
+    })
+
+    expect statuses == [404, 200] and listed(ann.boss, "/visits/{visit}/photos").is_empty()
   })
 }

@@ -58,7 +58,8 @@ fn upload(
     (state, tx, file, file_type) => {
       visit = access.visit_to_photograph(state, tx, id)
       arrived = Upload { visit_id: id, visit, file, media_type: file_type.media_type, grid, poses }
-      sender = Viewer.cleaner(visit.cleaner)
+      access.check_upload(state, tx, arrived)
+      sender = Viewer.cleaner(tx.user_id)
       match intake.submit(edit state, edit tx, arrived) {
         :added(new) => http.json_of(201, photo_view(sender, new, state.photo(new)))
         :retry(first) => http.json_of(200, photo_view(sender, first, state.photo(first)))
