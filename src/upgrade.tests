@@ -4,8 +4,8 @@ import server/scenarios { Reply }
 import ./main
 import ./samples { flipped, grid_with, print_of, turned }
 import ./scenes {
-  add_account, add_visit, found, give_verdict, items_of, jpeg, log_in, matches_of, send, send_grid,
-  Site, trace_of,
+  add_account, add_cleaner, add_visit, found, give_verdict, hand_to, items_of, jpeg, listed, log_in,
+  matches_of, send, send_grid, Site, trace_of,
 }
 import ./serials
 import ./state { database }
@@ -19,6 +19,9 @@ const old_data: [(Str, [u8])] = embed "../test/old_data/"
 // In rounds 1 to 3, Ann sent "a" with `print_of(1)`, "b" with its grid mirrored, which was
 // accepted, and "c", 2 bits from "a", which is waiting.
 const data_before_poses: [(Str, [u8])] = embed "../test/data_before_poses/"
+
+// Ann has one visit, for round 1, and has sent nothing.
+const data_before_handovers: [(Str, [u8])] = embed "../test/data_before_handovers/"
 
 // With an argument, this just numbers the photos, one at a time, so that a crash can come between
 // any two.
@@ -124,5 +127,30 @@ test "pictures from before poses are found in every pose, and none is reopened" 
     expect matches_of(site, d)
       == [found(a, 0, false, 180), found(b, 0, true, 180), found(c, 2, false, 180)]
     expect site.cleaner.get(c.text_at("evidence")).body == evidence.body
+  })
+}
+
+test "a visit from before handovers can be handed over" with scenarios {
+  with_data(data_before_handovers, () => {
+    ann = start_site()
+    bob = add_cleaner(ann, "bob")
+    [visit] = listed(ann.cleaner, "/visits") else panic("she has one")
+    hand_to(bob, visit)
+    expect listed(bob.cleaner, "/visits") == [visit] and listed(ann.cleaner, "/visits").is_empty()
+    a = send(bob, visit, "a", print_of(1))
+    expect a.text_at("status") == "accepted" and a.int_at("serial") == 1
+  })
+}
+
+test "an old look-alike is a retry for both cleaners after a handover" with scenarios {
+  with_data(old_data, () => {
+    ann = start_site()
+    (bob, visit) = (add_cleaner(ann, "bob"), add_visit(ann, 1))
+    [a] = listed(ann.cleaner, "/visits/{visit}/photos") else panic("only one was kept")
+    hand_to(bob, visit)
+    for site in [ann, bob] {
+      again = send(site, visit, "b", flipped(print_of(1), 3))
+      expect again.status() == 200 and again.text_at("id") == a
+    }
   })
 }

@@ -1,0 +1,2 @@
+
+2822536341 7068 11 2 5485
