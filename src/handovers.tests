@@ -244,3 +244,24 @@ test "a picture that's on its way during a handover isn't added" with scenarios 
     expect statuses == [404, 200] and listed(ann.boss, "/visits/{visit}/photos").is_empty()
   })
 }
+
+test "whatever fails, a cleaner who's given one cleaning three ways at once gets one visit"
+    with scenarios {
+  set_time_limit(5m)
+  with_crew(Crew { ann, bob, cy, visit } => {
+    visits = [copy visit, add_visit(bob, 1)]
+    replies = simulate(() => tasks.map_index(3, at => {
+      if at == 2 { return try_schedule(cy, "2027-03-01") }
+      try_hand_over(cy.boss, visits[at], cy.cleaner_id)
+    }))
+
+    held = visits_of(cy)
+    expect held.size <= 1
+    for reply in replies {
+      if reply.end is :status(200 | 201) { expect held == [reply.text_at("id")] }
+    }
+
+    everyones = visits_of(ann) + visits_of(bob) + held
+    expect everyones.sorted() == listed(ann.boss, "/visits") and visits.all(id => everyones.has(id))
+  })
+}

@@ -5,12 +5,17 @@ import json { Json }
 import server/scenarios { TestClient }
 import ./fingerprint { Fingerprint, Grid, grid_from_hex }
 import ./samples { flipped, grid_with, posed, print_of, symmetric }
-import ./scenes { add_site, add_visit, Found, items_of, jpeg, send_grid, Site, with_server }
+import ./scenes {
+  add_cleaner, add_site, add_visit, Found, hand_to, items_of, jpeg, send_grid, Site, with_server,
+}
 
 // There are few of each, so that they often repeat, but enough files for some to be retakes. Even
 // visits are at one hotel, and odd at another.
 type VisitNumber = Int where 0 <= it < 4
 type FileNumber = Int where 0 <= it < 16
+
+// Each hotel's visits start with its own cleaner, and the third has none.
+type CleanerNumber = Int where 0 <= it < 3
 
 // Most spots lie on a line of fingerprints. The others have poses that tie, and `near_even` may be
 // further from `even` than that is from it.
@@ -52,6 +57,7 @@ fn Choice.sending(self) -> Sending {
 data Picture {
   id: Text,
   sent: Sending,
+  sender: CleanerNumber,
   status: Text,
   retake_of: Text? = none,
   link: Text? = none,
@@ -60,10 +66,13 @@ data Picture {
 
 data Evidence { threshold: Int, match_count: Int, matches: List<Found> }
 
-// `accepted` is in order of acceptance, and `fetched` has each hotel's ids and serials.
+// `holders` has each visit's cleaner, `accepted` is in order of acceptance, and `fetched` has each
+// hotel's ids and serials.
 data Model {
   sites: List<Site>,
+  cleaners: List<Site>,
   visits: List<Text>,
+  holders: List<CleanerNumber> = [0, 1, 0, 1],
   pictures: List<Picture> = [],
   accepted: List<Picture> = [],
   fetched: List<List<(Text, Int)>> = [[], []],
@@ -109,13 +118,15 @@ fn Model.evidence_against(self, sent: Sending, threshold: Int) -> Evidence? {
 }
 
 fn Model.new_picture(self, id: Str, sent: Sending, threshold: Int) -> Picture {
+  sender = @holders[sent.visit]
   if @retaken_picture(sent, threshold) is some(original) {
     link = if original.status == "accepted" { none } else { original.link }
-    return Picture { id, sent, status: original.status, retake_of: original.id, link }
+    return Picture { id, sent, sender, status: original.status, retake_of: original.id, link }
   }
 
-  evidence = @evidence_against(sent, threshold) else return Picture { id, sent, status: "accepted" }
-  Picture { id, sent, status: "under_review", link: "/photos/{id}/evidence", evidence }
+  evidence = @evidence_against(sent, threshold)
+    else return Picture { id, sent, sender, status: "accepted" }
+  Picture { id, sent, sender, status: "under_review", link: "/photos/{id}/evidence", evidence }
 }
 
 data Shown is Json { id: Text, status: Text, retake_of: Text?, evidence: Text? }
@@ -125,9 +136,8 @@ fn Picture.shown(self) -> Shown {
 }
 
 fn Model.send(edit self, sent: Sending) {
-  site = @sites[sent.visit % 2]
-  threshold = threshold_at(site)
-  reply = send_grid(site, @visits[sent.visit], "{sent.file}", sent.grid)
+  threshold = threshold_at(@sites[sent.visit % 2])
+  reply = send_grid(@cleaners[@holders[sent.visit]], @visits[sent.visit], "{sent.file}", sent.grid)
   shown = json.decode<Shown>(reply.body)
   if @pictures.first_where(it => it.sent.visit == sent.visit and it.sent.file == sent.file)
       is some(first) {
@@ -139,6 +149,25 @@ fn Model.send(edit self, sent: Sending) {
   expect reply.status() == 201 and shown == new.shown()
   @pictures.push(new)
   if new.status == "accepted" { @accepted.push(new) }
+}
+
+// Those who don't have the visit can retry their own pictures, and that's all.
+fn Model.send_as_others(self, sent: Sending) {
+  first = @pictures.first_where(it => it.sent.visit == sent.visit and it.sent.file == sent.file)
+  for number, cleaner in @cleaners {
+    if number == @holders[sent.visit] { continue }
+    reply = send_grid(cleaner, @visits[sent.visit], "{sent.file}", sent.grid)
+    if first is some(own) and own.sender == number {
+      expect reply.status() == 200 and json.decode<Shown>(reply.body) == own.shown()
+    } else {
+      expect reply.status() == 404
+    }
+  }
+}
+
+fn Model.hand_over(edit self, visit: VisitNumber, cleaner: CleanerNumber) {
+  hand_to(@cleaners[cleaner], @visits[visit])
+  @holders[visit] = cleaner
 }
 
 fn Model.judge_oldest(edit self, finding: Str, status: Str) {
@@ -182,9 +211,18 @@ fn Model.check_lists(self) {
     expect listed_in_pages(@sites[0].boss, list) == pictures.map(it => copy it.id)
     for number, site in @sites {
       own = pictures.filter(it => it.sent.visit % 2 == number).map(it => copy it.id)
-      expect listed_in_pages(site.cleaner, list) == own
       expect listed_in_pages(site.desk, list) == if status == "accepted" { own } else { [] }
     }
+
+    for number, site in @cleaners {
+      own = pictures.filter(it => it.sender == number).map(it => copy it.id)
+      expect listed_in_pages(site.cleaner, list) == own
+    }
+  }
+
+  for number, site in @cleaners {
+    held = [0, 1, 2, 3].filter(at => @holders[at] == number).map(at => copy @visits[at])
+    expect listed_in_pages(site.cleaner, "/visits?") == held
   }
 
   for number, site in @sites {
@@ -199,13 +237,25 @@ fn Model.check_lists(self) {
   }
 }
 
+fn Model.check_who_sees(self, picture: Picture) {
+  path = "/photos/{picture.id}"
+  for number, site in @cleaners {
+    sees_picture = picture.sender == number or @holders[picture.sent.visit] == number
+    was_linked = @pictures.any(it => it.sender == number and it.link == "{path}/evidence")
+    sees_evidence = picture.evidence is not none and (sees_picture or was_linked)
+    expect site.cleaner.get(path).status() == if sees_picture { 200 } else { 404 }
+    expect site.cleaner.get("{path}/evidence").status() == if sees_evidence { 200 } else { 404 }
+  }
+}
+
 fn Model.check_picture(self, picture: Picture) {
   (site, path) = (@sites[picture.sent.visit % 2], "/photos/{picture.id}")
-  expect site.cleaner.get("{path}/picture").bytes() == jpeg("{picture.sent.file}")
+  sender = @cleaners[picture.sender].cleaner
+  expect sender.get("{path}/picture").bytes() == jpeg("{picture.sent.file}")
   expect site.desk.get("{path}/picture").status()
     == if picture.status == "accepted" { 200 } else { 404 }
 
-  shown = site.cleaner.get("{path}/evidence")
+  shown = sender.get("{path}/evidence")
   expect shown.status() == if picture.evidence is none { 404 } else { 200 }
   evidence = picture.evidence else return
   expect evidence == Evidence {
@@ -240,14 +290,24 @@ fn Model.check_trace(self, traced: Picture, radius: Int) {
 
 type Radius = Int where 0 <= it <= 31
 
-// Each turn sends a picture before its step, so that there are enough pictures to judge.
-test "the server agrees with a plain list of pictures" (turns: [(Choice, Step); 12], radius: Radius)
-    with scenarios {
+// Each turn sends a picture before its step, so that there are enough pictures to judge. It may
+// first hand that picture's visit to a cleaner.
+test "the server agrees with a plain list of pictures" (
+  turns: [(CleanerNumber?, Choice, Step); 12],
+  radius: Radius,
+) with scenarios {
   set_time_limit(5m)
   with_server(() => {
     sites: List<Site> = [add_site("astor"), add_site("savoy")]
-    var model = Model { sites, visits: List.filled_by(4, at => add_visit(sites[at % 2], at + 1)) }
-    for (choice, step) in turns {
+    cleaners = sites + [add_cleaner(sites[0], "spare")]
+    visits = List.filled_by(4, at => add_visit(sites[at % 2], at + 1))
+    var model = Model { sites, cleaners, visits }
+    for (new_cleaner, choice, step) in turns {
+      if new_cleaner is some(cleaner) {
+        model.hand_over(choice.visit, cleaner)
+        model.send_as_others(choice.sending())
+      }
+
       model.send(choice.sending())
       match step {
         :send(other) => model.send(other.sending())
@@ -263,9 +323,16 @@ test "the server agrees with a plain list of pictures" (turns: [(Choice, Step); 
 
     // Tracing comes first, so that the rest would notice if it changed anything.
     for picture in model.pictures { model.check_trace(picture, radius) }
-    for picture in copy model.pictures { model.send(picture.sent) }
+    for picture in copy model.pictures {
+      model.send(picture.sent)
+      model.send_as_others(picture.sent)
+    }
+
     model.fetch_new()
     model.check_lists()
-    for picture in model.pictures { model.check_picture(picture) }
+    for picture in model.pictures {
+      model.check_picture(picture)
+      model.check_who_sees(picture)
+    }
   })
 }
