@@ -72,6 +72,16 @@ pub fn visit(state: State, viewer: Viewer, id: Str) -> Visit {
 // A former cleaner who sent a photo may be retrying it, which can't be told until the file has
 // arrived. So call `check_upload` then.
 pub fn visit_to_photograph(state: State, tx: Tx, id: Str) -> Visit {
+  claim succeeds
+    == (state.visits.row(id) is some(saved)
+      and (saved.cleaner == tx.user_id or any photo_id: Text {
+        state.photos.row(photo_id) is some(sent)
+          and sent.visit_id == id
+          and sent.visit.cleaner == tx.user_id
+      }))
+
+  claim if succeeds { state.visits.row(id) == result }
+
   found = error.found(state.visits.get(id))
   may_send = found.cleaner == tx.user_id
     or state.photos.all_with_key(it => it.visit, id).values().any(it => it.sender() == tx.user_id)
@@ -81,6 +91,22 @@ pub fn visit_to_photograph(state: State, tx: Tx, id: Str) -> Visit {
 
 // Anyone but the visit's cleaner can only retry a photo of their own.
 pub fn check_upload(state: State, tx: Tx, upload: Upload) {
+  claim if upload.visit.cleaner == tx.user_id { succeeds }
+  claim if succeeds and upload.visit.cleaner != tx.user_id {
+    any id: Text {
+      state.has_answered(upload.visit_id, upload.file.sha256, id)
+        and state.photos.row(id)?.visit.cleaner == tx.user_id
+    }
+  }
+
+  // A file that was kept as their photo is never refused.
+  claim if fails and screening.is_retry(state, upload) {
+    any id: Text {
+      state.has_answered(upload.visit_id, upload.file.sha256, id)
+        and state.photos.row(id)?.visit.cleaner != tx.user_id
+    }
+  }
+
   if upload.visit.cleaner == tx.user_id { return }
   first = error.found(screening.earlier_answer(state, upload))
   if state.photo(first).sender() != tx.user_id { fail error.not_found() }

@@ -184,6 +184,20 @@ pub proof fn no_serial_is_left_below(state: State, hotel: Text, low: Int, high: 
 
 pub proof fn new_state_has_sound_serials() { claim State {}.has_sound_serials() }
 
+// This doesn't call `slot`, so that it would notice a field that's added there.
+spec fn State.has_distinct_visits(self) -> Bool {
+  every id: Text {
+    every other_id: Text {
+      if id != other_id
+          and @visits.row(id) is some(visit)
+          and @visits.row(other_id) is some(other) {
+        (visit.hotel, visit.room, visit.day, visit.round, visit.cleaner)
+          != (other.hotel, other.room, other.day, other.round, other.cleaner)
+      }
+    }
+  }
+}
+
 pub State is saved_state.Stored {
   keeps_files = true
   keeps_members = true
@@ -299,6 +313,7 @@ pub State is saved_state.Stored {
     if not tx.skips_proof {
       proved require after.remembers_answers_of(before)
       proved require after.keeps_files_sent_since(before)
+      proved require if before.has_distinct_visits() { after.has_distinct_visits() }
       proved require if before.has_sound_serials() {
         accepted_are_numbered and after.has_sound_serials()
       }

@@ -66,6 +66,22 @@ fn put_cleaner(caller: Staff<Text>, request: Request, id: Str, handover: Handove
 }
 
 fn hand_over(edit state: State, tx: Tx, id: Str, cleaner: Str) -> Visit {
+  claim succeeds
+    == ((old state).visits.row(id) is some(was)
+      and (old state).accounts.row(cleaner) == some(:cleaner)
+      and tx.members.get(cleaner)?.disabled == false
+      and every other_id: Text {
+        if other_id != id and (old state).visits.row(other_id) is some(other) {
+          other.slot() != Visit { ..was, cleaner }.slot()
+        }
+      })
+
+  claim if succeeds { result.cleaner == cleaner and state.visits.row(id) == result }
+
+  // So it changes no status, serial or threshold, and no other visit.
+  claim identical(state, State { ..old state, visits: state.visits })
+  claim state.visits.differs_only_at((old state).visits, id)
+
   visit = Visit { ..error.found(state.visits.get(id)), cleaner }
   check_cleaner(state, tx, cleaner)
   if state.visits.find(it => it.slot, visit.slot()) is some((other_id, _)) and other_id != id {
