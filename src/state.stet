@@ -70,7 +70,7 @@ pub PhotoIndexes is store.Indexes<Text, Photo> {
 
     (visit, status) = (photo.visit, photo.status())
     @audience.add((supervisors, status.name, visit.day))
-    @audience.add((photo.sender(), status.name, visit.day))
+    @audience.add((visit.cleaner, status.name, visit.day))
     if status != :accepted { return }
 
     // A hotel could time how long its list takes to skip the photos that it may not see.
