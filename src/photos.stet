@@ -171,13 +171,16 @@ fn list(caller: SignedIn<Text>, request: Request, wanted: Wanted) -> Listing<Pho
 // Lists the viewer's photos in order of their visits' days. A cleaner's are those that they sent.
 fn page_of_wanted(state: State, viewer: Viewer, wanted: Wanted) -> Listing<PhotoView> {
   claim every item in result.items { is_fit_to_list(state, viewer, item) }
+  claim every item in result.items {
+    state.photos.row(item.id) is some(photo) and is_viewers_own(viewer, photo.visit)
+  }
 
   (audience, status) = (viewer.audience(), wanted.status.name)
   var photos = state.photos.all_by(it => it.audience).under((audience, status))
   if wanted.since is some(day) { photos = photos.from((audience, status, day)) }
-  listing(
-    photos.page(wanted.from, wanted.limit, (id, photo) => view_if_seen(state, viewer, id, photo))
-  )
+  listing(photos.page(wanted.from, wanted.limit, (id, photo) => {
+    if viewer.may_see_visit(photo.visit) { view_if_seen(state, viewer, id, photo) } else { none }
+  }))
 }
 
 spec fn is_fit_to_list(state: State, viewer: Viewer, item: PhotoView) -> Bool {

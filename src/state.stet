@@ -198,6 +198,8 @@ spec fn State.has_distinct_visits(self) -> Bool {
   }
 }
 
+pub proof fn new_state_has_distinct_visits() { claim State {}.has_distinct_visits() }
+
 pub State is saved_state.Stored {
   keeps_files = true
   keeps_members = true
