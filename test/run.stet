@@ -1,5 +1,6 @@
 // Tries the built server with what a simulation can't show: the largest picture and retake,
-// hundreds of copies of one picture, the largest page of their trace, and a real kill.
+// hundreds of copies of one picture, the largest page of their trace, and real kills, one of them
+// just after a handover.
 import exec
 import json { Json }
 import settings
@@ -8,7 +9,9 @@ import web
 
 data Session is Json { token: Text }
 data Made is Json { id: Text }
-data Photo is Json { id: Text, status: Text, serial: Int?, retake_of: Text? }
+data Visit is Json { id: Text, cleaner: Text }
+data Visits is Json { items: List<Visit> }
+data Photo is Json { id: Text, visit: Text, status: Text, serial: Int?, retake_of: Text? }
 data Photos is Json { items: List<Photo> }
 data Evidence is Json { match_count: Int }
 data Similar is Json { photo: Text }
@@ -60,6 +63,10 @@ fn Agency.send(self, round: Int, picture: [u8]) -> Photo {
   place = json.object().put("hotel", @hotel_id).put("room", "101").put("cleaner", @cleaner_id)
   visit =
     @boss.post_json<Made>("/visits", place.put("day", "2027-03-01").put("round", round).finish())
+  send_for(@cleaner, visit.id, picture)
+}
+
+fn send_for(cleaner: web.Client, visit: Str, picture: [u8]) -> Photo {
   grid = "00".repeat(1024)
   upload = web.Request {
     method: "POST",
@@ -67,7 +74,7 @@ fn Agency.send(self, round: Int, picture: [u8]) -> Photo {
     body: :bytes("image/jpeg", picture),
   }
 
-  @cleaner.request("/visits/{visit.id}/photos", upload).parse_json<Photo>()
+  cleaner.request("/visits/{visit}/photos", upload).parse_json<Photo>()
 }
 
 fn jpeg(size: Int, fill: u8 = 7) -> List<u8> {
@@ -106,6 +113,21 @@ fn main() {
   second = agency.boss.get_json<Trace>("/photos/{largest.id}/similar?limit=200&from={cursor}")
   if first.items + second.items != copies or second.next is not none {
     panic("the trace didn't give each copy once, in order")
+  }
+
+  account = `{"name":"bob","password":"bob password","kind":"cleaner"}`
+  (bob_id, bob) = (agency.boss.post_json<Made>("/accounts", account).id, log_in("bob"))
+  handover = web.Request {
+    method: "PUT",
+    body: :json(json.object().put("cleaner", bob_id).finish()),
+  }
+
+  handed = agency.boss.request("/visits/{largest.visit}/cleaner", handover).parse_json<Visit>()
+  _ = exec.stop(server, :kill, 0s)
+  server = start()
+  if bob.get_json<Visits>("/visits").items != [handed] { panic("the handover is lost") }
+  for cleaner in [agency.cleaner, bob] {
+    if send_for(cleaner, handed.id, jpeg(largest_picture)) != largest { panic("it's no retry") }
   }
 
   // On Windows, :term is a kill.
