@@ -27,3 +27,30 @@ README.md or NOTES.md allows each of these, and each was seen.
 - Odd names, room numbers, days, rounds and cursors, and a supervisor acting on a peer or the admin. A room number can't have a slash, as in `1/2`.
 - Handing over every visit in the three sets of old data, README.md's example, and a second server on the same data, which is refused.
 - Damage by hand. A picture's file that's cut, altered or missing gets 503 and is never sent, but its retry still gets 200. A journal that's cut after a clean stop is refused. One that's cut after a kill opens without the rest, and logs a torn end.
+
+## 2027-01-08, second review, at 031a888
+The code is the same as above, so that bug is still open. This review looked elsewhere, and found one more bug, and no lost picture or panic.
+
+### Bug: an admin's access can never be ended
+**Input.** Start the server with `ADMIN_NAME=boss`. Someone who has that password, such as a manager who has left, changes it by `POST /password`. The owner restarts with `ADMIN_NAME=owner`, which adds a second admin, and logs in. She sends `PUT /accounts/:id/disabled` with `{"disabled": true}` for boss, and then `PUT /accounts/:id/password`.
+
+**Right answer.** Whoever runs the server has some way to shut boss out. NOTES.md says that an account can be disabled, and makes no exception. It's fair to refuse a supervisor or a peer, but not everyone, since this account sees every hotel's pictures and gives final verdicts.
+
+**What it did.** Both got 403 `outranked`, as they do from a supervisor. Boss can't disable that account either. Restarting with `ADMIN_NAME=boss` and the owner's `ADMIN_PASSWORD` doesn't reset the password. Afterward boss logged in, downloaded a picture, rejected it, and disabled a supervisor.
+
+### For the owner to decide
+Each of these was seen. They're numbered on from the list above.
+
+8. **A thin border hides a copy, even with an honest grid.** README.md warns only of cropping. On two real photographs (150 by 103 pixels, and not of rooms), a black border of 1% on each edge moved the fingerprint by 19 and 26 bits, and both copies were accepted. With 2%, or bars of 5% above and below as in a screenshot, it moved by 40 to 64, and a trace found nothing. Darkening one by 50 gray levels, which clips its shadows, moved it by 17, and it was accepted too. JPEG quality 30 and half size moved them by 4 at most, and were flagged.
+9. **One visit can halve a room type's threshold, for every cleaner.** In a type with one picture, Ann sent 20 made-up grids 17 bits from it, and then 3 at 12 bits, all for one visit. Each was accepted and gave a sample, so the threshold fell from 16 to 8 with no flag for a supervisor to see. Bob's copy at 9 bits was then accepted.
+10. **After a backup is restored, a hotel can miss pictures without warning.** Astor's serials had reached 4, and the data was put back to a copy that had only 1. The next three pictures got 2, 3 and 4 again, and `after=4` gave an empty list. README.md advises a backup before upgrading, but doesn't say that hotels have to fetch again after a restore.
+11. **A look-alike that the first release (3c952b5) answered is no retry now.** That release kept no record of them, so rule 2 and the note on look-alikes can't hold for its data. Of 47 such files that were sent again, all got 201, and 17 of them waited for review. Data from every later release was right.
+
+### What else was tried, on the built server
+- **Upgrades.** Four earlier releases were built, and each added 500 random steps to the same data before the next opened it. Three other runs skipped some releases. Apart from item 11, every file, status, serial, piece of evidence and retry was kept, and every picture's trace agreed with comparing all of them in Python.
+- **Many callers and kills.** Eight uploaders, three supervisors giving opposite verdicts, handovers and a polling hotel all ran at once, through 41 kills. All 4,296 acknowledged pictures were kept, no verdict changed, no two near copies both passed as fresh, and the hotel got each of its 3,616 once.
+- **No room left.** With writes refused by a limit on file size, or memory full, uploads got 507 and retries still got 200. Nothing acknowledged was lost in the first case, and both restarted after a kill.
+- **Size.** Among 80,000 blank pictures, another took 0.4 s, and a grid that's nearly blank but differs in each pose took 1.7 s. With 96,000, a start took 1.5 s, the queue paged out whole, and 12 traces at once took under 2 s. Retries of 20 MiB, eight at once to a full visit, all got 200.
+- **HTTP.** Real JPEG, PNG and WebP files of several kinds, bodies that were chunked, gzipped, partial, empty or sent a byte at a time, `Expect`, a doubled grid, one idempotency key for files a bit apart, and ranges and `HEAD` from strangers. Odd account names and passwords, and ids of 30,000 bytes. A file that's only a JPEG's first three bytes is accepted.
+- **The data's folder** copied, reached by a link, and started without its pictures or without its journal. Putting them back lost nothing.
+- **Cursors.** A trace's `from` gives an empty page, and not the first as NOTES.md says, if it's kept while `within` is lowered past it, or is edited to name an unrelated picture. That isn't counted as a bug, since it only goes on from the place that it names.
