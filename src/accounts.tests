@@ -1,5 +1,9 @@
 import server/scenarios
-import ./scenes { add_account, add_hotel, try_log_in, with_server }
+import ./samples { print_of }
+import ./scenes {
+  add_account, add_hotel, add_site, add_visit, give_verdict, refusal, send, start_with_admin,
+  try_log_in, try_password, try_reset, try_set_disabled, with_server,
+}
 
 test "an admin adds supervisors, who add cleaners, who add nobody" with scenarios {
   with_server(() => {
@@ -62,5 +66,42 @@ test "a supervisor resets a cleaner's forgotten password, but not an admin's" wi
         .post("/login", `{"name":"ann","password":"a fresh start"}`)
         .status()
       == 200
+  })
+}
+
+test "an admin who's added at a start can shut out a lost one" with scenarios {
+  with_server(() => {
+    site = add_site("astor")
+    _ = send(site, add_visit(site, 1), "a", print_of(1))
+    flagged = send(site, add_visit(site, 2), "a", print_of(1))
+    _ = add_account(site.boss, "sue", "supervisor")
+    stolen =
+      site.boss.post("/password", `{"old_password":"boss password","password":"all mine now"}`)
+    (thief, boss_id) = (site.boss.with_login(stolen), stolen.text_at("id"))
+
+    start_with_admin("owner")
+    (owner, owner_id) = (scenes.log_in("owner"), try_log_in("owner").text_at("id"))
+    for (by, id) in [(thief, owner_id), (scenes.log_in("sue"), boss_id)] {
+      expect refusal(try_set_disabled(by, id, true)) == (403, "outranked")
+      expect refusal(try_reset(by, id, "a fresh start")) == (403, "outranked")
+    }
+
+    expect try_reset(owner, boss_id, "a fresh start").status() == 204
+    expect try_password("boss", "all mine now").status() == 401
+    expect thief.get("/hotels").status() == 401
+    boss = site.boss.with_login(try_password("boss", "a fresh start"))
+    expect boss.get("/hotels").status() == 200
+
+    expect try_set_disabled(owner, boss_id, true).status() == 204
+    for _ in 0..2 {
+      expect boss.get("/hotels").status() == 401 and try_log_in("boss").status() == 401
+      expect try_password("boss", "a fresh start").status() == 403
+      start_with_admin("boss")
+    }
+
+    expect add_account(owner, "sam", "supervisor").status() == 201
+    expect give_verdict(owner, flagged, "reused").status() == 200
+    expect try_set_disabled(owner, boss_id, false).status() == 204
+    expect try_password("boss", "a fresh start").status() == 200
   })
 }

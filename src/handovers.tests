@@ -3,8 +3,8 @@ import tasks
 import server/scenarios { kill, Reply, start }
 import ./samples { flipped, print_of }
 import ./scenes {
-  add_account, add_cleaner, add_site, add_visit, give_verdict, hand_to, jpeg, listed, send, Site,
-  try_hand_over, try_schedule, with_server,
+  add_account, add_cleaner, add_site, add_visit, give_verdict, hand_to, jpeg, listed, refusal, send,
+  Site, try_hand_over, try_schedule, with_server,
 }
 
 // Ann has the visit, which is for Astor's room 101 on 2027-03-01, round 1.
@@ -23,8 +23,6 @@ fn visits_of(site: Site) -> List<Text> { listed(site.cleaner, "/visits") }
 fn disable(site: Site) {
   expect site.boss.put("/accounts/{site.cleaner_id}/disabled", `{"disabled":true}`).status() == 204
 }
-
-fn refusal(reply: Reply) -> (Int, Text) { (reply.status(), reply.text_at("error")) }
 
 test "a visit moves to its new cleaner, for everyone and for good" with scenarios {
   with_crew(Crew { ann, bob, visit, .. } => {

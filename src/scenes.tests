@@ -10,10 +10,15 @@ pub fn with_server(scene: fn()) {
   scenarios.run(main.main, settings: ["ADMIN_NAME=boss", "ADMIN_PASSWORD=boss password"], scene)
 }
 
-pub fn try_log_in(name: Str) -> Reply {
-  login = json.object().put("name", name).put("password", "{name} password").finish()
-  anonymous().post("/login", login)
+pub fn start_with_admin(name: Str) {
+  scenarios.start(["ADMIN_NAME={name}", "ADMIN_PASSWORD={name} password"])
 }
+
+pub fn try_password(name: Str, password: Str) -> Reply {
+  anonymous().post("/login", json.object().put("name", name).put("password", password).finish())
+}
+
+pub fn try_log_in(name: Str) -> Reply { try_password(name, "{name} password") }
 
 pub fn log_in(name: Str) -> TestClient { as_user(name).with_login(try_log_in(name)) }
 
@@ -25,6 +30,16 @@ pub fn add_account(by: TestClient, name: Str, kind: Str, hotel: Text? = none) ->
   fields = json.object().put("name", name).put("password", "{name} password").put("kind", kind)
   by.post("/accounts", fields.put("hotel", hotel).finish())
 }
+
+pub fn try_set_disabled(by: TestClient, id: Str, disabled: Bool) -> Reply {
+  by.put("/accounts/{id}/disabled", json.object().put("disabled", disabled).finish())
+}
+
+pub fn try_reset(by: TestClient, id: Str, password: Str) -> Reply {
+  by.put("/accounts/{id}/password", json.object().put("password", password).finish())
+}
+
+pub fn refusal(reply: Reply) -> (Int, Text) { (reply.status(), reply.text_at("error")) }
 
 // A hotel whose room 101 is a double, with its front desk and a cleaner.
 pub data Site {
