@@ -105,3 +105,40 @@ test "an admin who's added at a start can shut out a lost one" with scenarios {
     expect try_password("boss", "a fresh start").status() == 200
   })
 }
+
+type Person = ann | sue | sam | boss | owner | third | fourth
+
+// Each person tries to disable, enable and reset everyone.
+fn expect_ranked(ranks: Map<Text, Int>) {
+  for name, rank in ranks {
+    by = scenes.log_in(name)
+    for other, other_rank in ranks {
+      login = try_log_in(other)
+      (id, session) = (login.text_at("id"), scenarios.as_user(other).with_login(login))
+      (status, session_status) = if rank > other_rank { (204, 401) } else { (403, 200) }
+      expect try_set_disabled(by, id, true).status() == status
+      expect session.get("/hotels").status() == session_status
+      expect try_set_disabled(by, id, false).status() == status
+      expect try_reset(by, id, "{other} password").status() == status
+    }
+  }
+}
+
+test "whatever names the server starts with, each account yields to just those who outrank it" (
+  starts: [Person; 4],
+) with scenarios {
+  set_time_limit(5m)
+  with_server(() => {
+    boss = scenes.log_in("boss")
+    _ = add_account(boss, "ann", "cleaner")
+    for name in ["sue", "sam"] { _ = add_account(boss, name, "supervisor") }
+
+    var ranks: Map<Text, Int> = Map.of_pairs([("ann", 0), ("sue", 1), ("sam", 1), ("boss", 2)])
+    for turn, person in starts {
+      start_with_admin(person.name)
+      if not ranks.has(person.name) { ranks[person.name] = 3 + turn }
+    }
+
+    expect_ranked(ranks)
+  })
+}

@@ -5,7 +5,8 @@ import ./main
 import ./samples { flipped, grid_with, print_of, turned }
 import ./scenes {
   add_account, add_cleaner, add_visit, found, give_verdict, hand_to, items_of, jpeg, listed, log_in,
-  matches_of, send, send_grid, Site, trace_of,
+  matches_of, refusal, send, send_grid, Site, start_with_admin, trace_of, try_reset,
+  try_set_disabled,
 }
 import ./serials
 import ./state { database }
@@ -22,6 +23,11 @@ const data_before_poses: [(Str, [u8])] = embed "../test/data_before_poses/"
 
 // Ann has one visit, for round 1, and has sent nothing.
 const data_before_handovers: [(Str, [u8])] = embed "../test/data_before_handovers/"
+
+// Ann sent "a" for round 1, and for round 2, where it's waiting. Both visits were handed to Bob.
+// For round 2, he retried "a", and sent "b" and "c", which each gave a sample. Boss and owner are
+// admins, who were added in that order.
+const data_before_ranks: [(Str, [u8])] = embed "../test/data_before_ranks/"
 
 // With an argument, this just numbers the photos, one at a time, so that a crash can come between
 // any two.
@@ -152,5 +158,20 @@ test "an old look-alike is a retry for both cleaners after a handover" with scen
       again = send(site, visit, "b", flipped(print_of(1), 3))
       expect again.status() == 200 and again.text_at("id") == a
     }
+  })
+}
+
+test "admins from before ranks stay peers, and a new one outranks them both" with scenarios {
+  with_data(data_before_ranks, () => {
+    for name in ["owner", "third"] { start_with_admin(name) }
+    third = log_in("third")
+    [boss, _, _, owner, _] = listed(third, "/accounts") else panic("there are five")
+
+    // A scene can't check their real passwords.
+    expect try_reset(third, boss, "boss password").status() == 204
+    expect try_reset(third, owner, "owner password").status() == 204
+    expect refusal(try_set_disabled(log_in("boss"), owner, true)) == (403, "outranked")
+    expect refusal(try_set_disabled(log_in("owner"), boss, true)) == (403, "outranked")
+    for id in [boss, owner] { expect try_set_disabled(third, id, true).status() == 204 }
   })
 }

@@ -1,0 +1,2 @@
+
+3322380922 15262 6 3 14593
