@@ -21,10 +21,11 @@
 14. Only a supervisor changes a visit's cleaner, and nothing else about a visit ever changes.
 15. No two visits have the same room, day, round and cleaner.
 16. A handover changes no status, serial or threshold.
+17. An account is disabled, enabled or reset only by someone who outranks it.
 
 ## Other rules
 - One server is for one agency, and every supervisor serves all of its hotels.
-- Supervisors set and reset the passwords of cleaners and hotels, and the admin those of supervisors, so they could log in as them.
+- Whoever sets or resets an account's password could log in with it.
 - Nothing is ever deleted. An account can be disabled.
 - Scheduling a room, day and round for a cleaner who has that visit returns it, even if it was handed to them. For its former cleaner, that makes a new visit.
 - A visit can be handed over at any time, and back again, even from a disabled cleaner. An unknown visit gets 404 whoever is named, and naming a disabled cleaner gets 400 even if they have the visit.

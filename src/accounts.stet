@@ -6,7 +6,7 @@ import server/http { Anyone, Created, NoLimit, Reply, Request, Response, SignedI
 import server/members { Member }
 import server/verbs { Verbs }
 import ./paging { Listing, Paging }
-import ./state { admin_role, database, State, supervisor_role }
+import ./state { database, first_admin_role, State, supervisor_role }
 
 pub fn add_routes(edit router: http.Router<Text>) {
   router.write("POST /logout", log_out)
@@ -20,6 +20,20 @@ pub fn add_routes(edit router: http.Router<Text>) {
     group.write("POST /accounts", add)
     group.write("PUT /accounts/:id/password", reset_password)
   })
+}
+
+// Adds nobody if the name has been used. Only whoever starts the server can add an admin, so the
+// new one outranks everyone, and can shut out an admin who's been lost.
+pub fn add_admin_from_env() {
+  role = new_admin_role(database.members().list().items)
+  members.add_admin_from_env("ADMIN_NAME", "ADMIN_PASSWORD", database, role)
+}
+
+fn new_admin_role(earlier: [Member]) -> Int {
+  claim result >= first_admin_role and every member in earlier { result > member.role }
+
+  highest = earlier.map(member => member.role).max() else return first_admin_role
+  max(highest + 1, first_admin_role)
 }
 
 // server/members limits the rate of logins itself.
@@ -61,7 +75,7 @@ fn view(state: State, member: Member) -> AccountView {
 data NewAccount is Json { name: Text, password: Text, kind: Kind, hotel: Text? }
 
 fn add(caller: Staff<Text>, request: Request, new: NewAccount) -> Response {
-  if new.kind == :supervisor and caller.role < admin_role {
+  if new.kind == :supervisor and caller.role < first_admin_role {
     fail error.forbidden("only an admin can add a supervisor")
   }
 

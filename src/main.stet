@@ -15,7 +15,7 @@ import ./photos
 import ./privacy
 import ./reviews
 import ./serials
-import ./state { admin_role, database, supervisor_role }
+import ./state { database, supervisor_role }
 import ./tracing
 import ./visits
 
@@ -42,7 +42,7 @@ pub fn main() {
   // Check the settings first, since opening the data may upgrade it, and that can't be undone.
   http_config.validate(host)
   with saved_state.Store = database.open() {
-    members.add_admin_from_env("ADMIN_NAME", "ADMIN_PASSWORD", database, role: admin_role)
+    accounts.add_admin_from_env()
     serials.number_old_photos()
     cores.each(config.core_count(port), _ => {
       http.serve(

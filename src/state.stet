@@ -8,9 +8,10 @@ import ./fingerprint { Fingerprint, Grid }
 import ./photo { Photo }
 import ./screening { was_screened }
 
-// Cleaners and hotels have role 0. An admin is a supervisor who also manages other supervisors.
+// Cleaners and hotels have role 0. An admin is a supervisor who also manages other supervisors,
+// and each new admin's role is above the last one's.
 pub const supervisor_role = 1
-pub const admin_role = 2
+pub const first_admin_role = 2
 
 pub type Name = Text
   where 1 <= it.size <= 200 and it == it.trim(), "must be 1 to 200 bytes, with no space around it"
