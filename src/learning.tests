@@ -1,3 +1,4 @@
+import json { Json }
 import random
 import server/attachments
 import server/saved_state { Tx }
@@ -6,7 +7,9 @@ import ./fingerprint { Fingerprint }
 import ./intake
 import ./photo { Match, Photo, Verdict }
 import ./samples { double_room_visit, flipped, grid_with, mirrored, print_of, turned, upload_of }
-import ./scenes { add_site, add_visit, give_verdict, send, send_grid, Site, with_server }
+import ./scenes {
+  add_cleaner, add_site, add_visit, give_verdict, hand_to, send, send_grid, Site, with_server,
+}
 import ./state { Visit }
 
 fn learned(site: Site) -> Reply { site.boss.get("/hotels/{site.hotel}/thresholds") }
@@ -162,6 +165,70 @@ test "pictures that each just escape a flag can't take the threshold below 8, bu
     _ = give_verdict(site.boss, recompressed, "separate")
     expect learned(site).int_at("items.0.baseline") == 8
     expect learned(site).int_at("items.0.threshold") == 7
+  })
+}
+
+data Learned is Json { samples: Int, verdicts: Int, threshold: Int }
+
+fn learned_of_doubles(site: Site) -> Learned {
+  json.decode<Learned>(learned(site).json_at("items.0"))
+}
+
+test "one visit's 20 pictures don't lower the threshold, but 20 visits' do" with scenarios {
+  (visit_count, threshold) = each((1, 16), (20, 11))
+  with_server(() => {
+    ann = add_site("astor")
+    bob = add_cleaner(ann, "bob")
+    _ = send(bob, add_visit(bob, 1), "p", print_of(1))
+    var rng = random.new(1)
+    for at in 0..20 {
+      visit = add_visit(ann, 2 + at % visit_count)
+      sent = send(ann, visit, "{at}", stepped(print_of(1), 17, edit rng))
+      expect sent.text_at("status") == "accepted"
+    }
+
+    expect learned_of_doubles(ann) == Learned { samples: visit_count, verdicts: 0, threshold }
+    closer = send(ann, add_visit(ann, 2), "closer", flipped(print_of(1), 12))
+    expect closer.text_at("status") == if visit_count == 1 { "under_review" } else { "accepted" }
+    copied = send(bob, add_visit(bob, 3), "copy", flipped(print_of(1), 9, first: 100))
+    expect copied.text_at("status") == "under_review"
+  })
+}
+
+test "only a visit's first picture to be accepted gives a sample, though every verdict counts"
+    with scenarios {
+  with_server(() => {
+    ann = add_site("astor")
+    bob = add_cleaner(ann, "bob")
+    (first, second, third) = (add_visit(bob, 1), add_visit(ann, 2), add_visit(ann, 3))
+    _ = send(bob, first, "p", print_of(1))
+    a = send(ann, second, "a", flipped(print_of(1), 10))
+    expect a.text_at("status") == "under_review" and learned(ann).int_at("items.size") == 0
+    expect send(ann, second, "b", print_of(2)).text_at("status") == "accepted"
+    expect learned_of_doubles(ann).samples == 1
+    _ = give_verdict(ann.boss, a, "separate")
+    expect learned_of_doubles(ann) == Learned { samples: 1, verdicts: 1, threshold: 15 }
+
+    c = send(ann, third, "c", flipped(print_of(1), 12, first: 100))
+    _ = give_verdict(ann.boss, c, "separate")
+    expect learned_of_doubles(ann) == Learned { samples: 2, verdicts: 2, threshold: 14 }
+
+    scenarios.start([])
+    hand_to(bob, third)
+    expect send(bob, third, "d", print_of(3)).text_at("status") == "accepted"
+    expect send(bob, first, "e", print_of(4)).text_at("status") == "accepted"
+    expect learned_of_doubles(ann).samples == 2
+  })
+}
+
+test "a visit whose retake is accepted first gives no sample" with scenarios {
+  with_server(() => {
+    site = add_site("astor")
+    _ = send(site, add_visit(site, 1), "p", print_of(1))
+    flagged = send(site, add_visit(site, 2), "a", flipped(print_of(1), 10))
+    retake = send(site, add_visit(site, 2), "b", flipped(print_of(1), 12))
+    for photo in [retake, flagged] { _ = give_verdict(site.boss, photo, "separate") }
+    expect learned_of_doubles(site) == Learned { samples: 0, verdicts: 1, threshold: 15 }
   })
 }
 

@@ -53,7 +53,7 @@ fn start_site() -> Site {
   scenarios.start([])
   boss = log_in("chief")
   hotel = boss.get("/hotels").text_at("items.0.id")
-  cleaner_id = boss.get("/visits").text_at("items.0.cleaner")
+  cleaner_id = listed(boss, "/accounts")[1]  // She was added just after the first admin.
   _ = boss.put("/accounts/{cleaner_id}/password", `{"password":"ann password"}`)
   _ = add_account(boss, "desk", "hotel", hotel)
   Site { boss, desk: log_in("desk"), cleaner: log_in("ann"), hotel, cleaner_id }
@@ -173,5 +173,17 @@ test "admins from before ranks stay peers, and a new one outranks them both" wit
     expect refusal(try_set_disabled(log_in("boss"), owner, true)) == (403, "outranked")
     expect refusal(try_set_disabled(log_in("owner"), boss, true)) == (403, "outranked")
     for id in [boss, owner] { expect try_set_disabled(third, id, true).status() == 204 }
+  })
+}
+
+test "saved samples stay, and a saved visit with an accepted picture gives no more" with scenarios {
+  with_data(data_before_ranks, () => {
+    ann = start_site()
+    for at, visit in listed(ann.boss, "/visits") {
+      hand_to(ann, visit)
+      expect send(ann, visit, "new {at}", print_of(at)).text_at("status") == "accepted"
+    }
+
+    expect ann.boss.get("/hotels/{ann.hotel}/thresholds").int_at("items.0.samples") == 2
   })
 }
