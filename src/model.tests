@@ -66,8 +66,8 @@ data Picture {
 
 data Evidence { threshold: Int, match_count: Int, matches: List<Found> }
 
-// `holders` has each visit's cleaner, `accepted` is in order of acceptance, and `fetched` has each
-// hotel's ids and serials.
+// `holders` has each visit's cleaner, `accepted` is in order of acceptance, `fetched` has each
+// hotel's ids and serials, and `samples` counts each hotel's.
 data Model {
   sites: List<Site>,
   cleaners: List<Site>,
@@ -76,6 +76,7 @@ data Model {
   pictures: List<Picture> = [],
   accepted: List<Picture> = [],
   fetched: List<List<(Text, Int)>> = [[], []],
+  samples: List<Int> = [0, 0],
 }
 
 fn bits_apart(a: Fingerprint, b: Fingerprint) -> Int {
@@ -100,6 +101,26 @@ fn Sending.similar_among(self, pictures: [Picture], radius: Int) -> List<Found> 
 fn threshold_at(site: Site) -> Int {
   learned = site.boss.get("/hotels/{site.hotel}/thresholds")
   if learned.int_at("items.size") == 0 { 16 } else { learned.int_at("items.0.threshold") }
+}
+
+fn samples_at(site: Site) -> Int {
+  learned = site.boss.get("/hotels/{site.hotel}/thresholds")
+  if learned.int_at("items.size") == 0 { 0 } else { learned.int_at("items.0.samples") }
+}
+
+fn Model.gives_sample(self, picture: Picture) -> Bool {
+  sent = picture.sent
+  others = @accepted.filter(it => it.sent.visit % 2 == sent.visit % 2)
+  nearest = others.map(it => sent.distance_to(it)).min() else return false
+  others.all(it => it.sent.visit != sent.visit)
+    and picture.retake_of is none
+    and @pictures.first_where(it => it.sent.file == sent.file)?.id == picture.id
+    and nearest > 4
+}
+
+fn Model.accept(edit self, picture: Picture) {
+  if @gives_sample(picture) { @samples[picture.sent.visit % 2] += 1 }
+  @accepted.push(picture)
 }
 
 fn Model.retaken_picture(self, sent: Sending, threshold: Int) -> Picture? {
@@ -148,7 +169,7 @@ fn Model.send(edit self, sent: Sending) {
   new = @new_picture(shown.id, sent, threshold)
   expect reply.status() == 201 and shown == new.shown()
   @pictures.push(new)
-  if new.status == "accepted" { @accepted.push(new) }
+  if new.status == "accepted" { @accept(new) }
 }
 
 // Those who don't have the visit can retry their own pictures, and that's all.
@@ -175,7 +196,7 @@ fn Model.judge_oldest(edit self, finding: Str, status: Str) {
   expect @sites[0].boss.put("/photos/{picture.id}/verdict", "\{\"finding\":\"{finding}\"}").status()
     == 200
   picture.status = status
-  if status == "accepted" { @accepted.push(picture) }
+  if status == "accepted" { @accept(picture) }
 }
 
 // Each hotel asks after the highest serial that it has, until there's nothing new.
@@ -319,6 +340,8 @@ test "the server agrees with a plain list of pictures" (
           scenarios.start([])
         }
       }
+
+      expect model.sites.map(site => samples_at(site)) == model.samples
     }
 
     // Tracing comes first, so that the rest would notice if it changed anything.

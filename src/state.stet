@@ -4,7 +4,7 @@ import server/saved_state { Tx }
 import server/store
 import ./calibration { Calibration }
 import ./distance_index { DistanceIndex }
-import ./fingerprint { Fingerprint, Grid }
+import ./fingerprint { Distance, Fingerprint, Grid }
 import ./photo { Photo }
 import ./screening { was_screened }
 
@@ -201,6 +201,30 @@ spec fn State.has_distinct_visits(self) -> Bool {
 
 pub proof fn new_state_has_distinct_visits() { claim State {}.has_distinct_visits() }
 
+pub spec fn State.samples_of(self, type_key: (Text, Text)) -> [Distance] {
+  @calibrations.row(type_key)?.samples else []
+}
+
+// Whether the room type has one more sample than before, which may have pushed out its oldest.
+pub spec fn State.has_one_new_sample(self, before: State, type_key: (Text, Text)) -> Bool {
+  new = @samples_of(type_key).last() else return false
+  @samples_of(type_key) == (before.samples_of(type_key) + [new]).last_items(200)
+}
+
+// Whether a visit to a room of this type has an accepted photo, and had none before.
+spec fn State.has_newly_accepted_visit(self, before: State, type_key: (Text, Text)) -> Bool {
+  any id: Text {
+    @photos.row(id) is some(photo)
+      and photo.status() == :accepted
+      and photo.visit.type_key() == type_key
+      and every other_id: Text {
+        if before.photos.row(other_id) is some(other) and other.visit_id == photo.visit_id {
+          other.status() != :accepted
+        }
+      }
+  }
+}
+
 pub State is saved_state.Stored {
   keeps_files = true
   keeps_members = true
@@ -325,6 +349,12 @@ pub State is saved_state.Stored {
         if before.photos.row(id) is none and photos.row(id) is not none {
           was_screened(before, after, id)
         }
+      }
+
+      // An accepted photo stays accepted, so a visit gives one sample at most.
+      proved require every key: (Text, Text) {
+        after.samples_of(key) == before.samples_of(key)
+          or (after.has_one_new_sample(before, key) and after.has_newly_accepted_visit(before, key))
       }
     }
   }
