@@ -22,6 +22,7 @@
 15. No two visits have the same room, day, round and cleaner.
 16. A handover changes no status, serial or threshold.
 17. An account is disabled, enabled or reset only by someone who outranks it.
+18. A visit gives one sample at most, though the samples that earlier releases saved stay.
 
 ## Other rules
 - One server is for one agency, and every supervisor serves all of its hotels.

@@ -274,13 +274,27 @@ fn State.samples_from(edit self, id: Str) -> List<Int> {
   @calibration(double_room_visit()).samples.map(sample => Int(sample))
 }
 
-test "a sample comes from exactly the latest 1,000 pictures, counting the new one and its visit's" {
+test "a sample comes from exactly the latest 1,000 pictures, counting the new one" {
   (far_count, nearest) = each((996, 10), (997, 20), (998, 30))
-  far_photo = each(accepted("far"), flagged("far", :separate), accepted("new"))
+  far_photo = each(accepted("far"), flagged("far", :separate))
   var state = State {}
   state.add_near_then_far(far_photo, far_count)
   id = state.add(accepted("new"), print_of(0))
   expect state.samples_from(id) == [nearest]
+}
+
+test "a visit's accepted picture keeps its next from giving a sample, and no other kind does" {
+  (earlier, gives_sample) = each(
+    (accepted("new"), false),
+    (flagged("new", :separate), false),
+    (flagged("new", none), true),
+    (flagged("new", :reused), true),
+  )
+
+  var state = State {}
+  state.add_near_then_far(earlier, 1)
+  id = state.add(accepted("new"), print_of(0))
+  expect state.samples_from(id) == if gives_sample { [10] } else { [] }
 }
 
 test "waiting and rejected pictures, and other room types, take up none of the 1,000" {

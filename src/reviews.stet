@@ -63,6 +63,8 @@ fn judge(edit state: State, tx: Tx, id: Str, new: NewVerdict) {
     identical(state.calibrations, (old state).calibrations)
   }
 
+  claim state.samples_only_new_visits_since(old state)
+
   photo = access.photo_to_judge(state, tx, id)
   if not photo.was_held() {
     fail error.conflict("this picture wasn't flagged", code: "not_flagged")

@@ -225,6 +225,13 @@ spec fn State.has_newly_accepted_visit(self, before: State, type_key: (Text, Tex
   }
 }
 
+pub spec fn State.samples_only_new_visits_since(self, before: State) -> Bool {
+  every key: (Text, Text) {
+    @samples_of(key) == before.samples_of(key)
+      or (@has_one_new_sample(before, key) and @has_newly_accepted_visit(before, key))
+  }
+}
+
 pub State is saved_state.Stored {
   keeps_files = true
   keeps_members = true
@@ -352,10 +359,7 @@ pub State is saved_state.Stored {
       }
 
       // An accepted photo stays accepted, so a visit gives one sample at most.
-      proved require every key: (Text, Text) {
-        after.samples_of(key) == before.samples_of(key)
-          or (after.has_one_new_sample(before, key) and after.has_newly_accepted_visit(before, key))
-      }
+      proved require after.samples_only_new_visits_since(before)
     }
   }
 }
