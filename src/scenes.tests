@@ -134,3 +134,13 @@ pub fn trace_of(by: TestClient, photo: Reply, query: Str = "") -> Reply {
 }
 
 pub fn items_of(page: Reply) -> List<Found> { json.decode<List<Found>>(page.json_at("items")) }
+
+data Sent { sender: Text }
+data WithSenders is Json { sender: Text?, items: List<Sent> = [], matches: List<Sent> = [] }
+
+// Returns the reply's own `sender`, if it has one, and then each item's or match's.
+pub fn senders_in(reply: Reply) -> List<Text> {
+  shown = json.decode<WithSenders>(reply.body)
+  others = (shown.items + shown.matches).map(it => copy it.sender)
+  if shown.sender is some(own) { [own] + others } else { others }
+}

@@ -8,6 +8,7 @@ import ./scenes {
   matches_of, refusal, send, send_grid, Site, start_with_admin, trace_of, try_reset,
   try_set_disabled,
 }
+import ./senders { expect_senders }
 import ./serials
 import ./state { database }
 
@@ -185,5 +186,15 @@ test "saved samples stay, and a saved visit with an accepted picture gives no mo
     }
 
     expect ann.boss.get("/hotels/{ann.hotel}/thresholds").int_at("items.0.samples") == 2
+  })
+}
+
+test "pictures that were saved and handed over before senders were shown have theirs"
+    with scenarios {
+  with_data(data_before_ranks, () => {
+    ann = start_site()
+    cleaner_id = ann.boss.get("/visits").text_at("items.0.cleaner")
+    _ = try_reset(ann.boss, cleaner_id, "bob password")
+    expect_senders(ann, Site { ..ann, cleaner: log_in("bob"), cleaner_id })
   })
 }
