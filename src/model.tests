@@ -150,10 +150,11 @@ fn Model.new_picture(self, id: Str, sent: Sending, threshold: Int) -> Picture {
   Picture { id, sent, sender, status: "under_review", link: "/photos/{id}/evidence", evidence }
 }
 
-data Shown is Json { id: Text, status: Text, retake_of: Text?, evidence: Text? }
+data Shown is Json { id: Text, status: Text, retake_of: Text?, evidence: Text?, sender: Text? }
 
+// This is as a cleaner sees it.
 fn Picture.shown(self) -> Shown {
-  Shown { id: @id, status: @status, retake_of: @retake_of, evidence: @link }
+  Shown { id: @id, status: @status, retake_of: @retake_of, evidence: @link, sender: none }
 }
 
 fn Model.send(edit self, sent: Sending) {
@@ -193,8 +194,8 @@ fn Model.hand_over(edit self, visit: VisitNumber, cleaner: CleanerNumber) {
 
 fn Model.judge_oldest(edit self, finding: Str, status: Str) {
   edit picture = @pictures.first_where(it => it.status == "under_review") else return
-  expect @sites[0].boss.put("/photos/{picture.id}/verdict", "\{\"finding\":\"{finding}\"}").status()
-    == 200
+  judged = @sites[0].boss.put("/photos/{picture.id}/verdict", "\{\"finding\":\"{finding}\"}")
+  expect judged.status() == 200 and judged.text_at("sender") == @cleaners[picture.sender].cleaner_id
   picture.status = status
   if status == "accepted" { @accept(picture) }
 }
@@ -309,6 +310,32 @@ fn Model.check_trace(self, traced: Picture, radius: Int) {
   expect listed == traced.sent.similar_among(others, radius)
 }
 
+// A reply, or a part of one. It's about a picture if its `id` or `photo` is that picture's.
+data Mention is Json {
+  id: Text?,
+  photo: Text?,
+  sender: Text?,
+  items: List<Mention> = [],
+  matches: List<Mention> = [],
+}
+
+fn Model.check_senders(self) {
+  paths = ["accepted", "under_review", "rejected"].map(status => "/photos?status={status}")
+    + @sites.map(site => "/hotels/{site.hotel}/photos")
+    + @visits.map(visit => "/visits/{visit}/photos")
+    + @pictures.flat_map(it => ["", "/evidence", "/similar"].map(rest => "/photos/{it.id}{rest}"))
+  others = @cleaners.map(site => site.cleaner) + @sites.map(site => site.desk)
+  for path in paths {
+    whole = json.decode<Mention>(@sites[0].boss.get(path).body)
+    for mention in [whole] + whole.items + whole.matches {
+      sender = @pictures.first_where(it => it.id == (mention.id else mention.photo))?.sender
+      expect mention.sender == sender.map(number => copy @cleaners[number].cleaner_id)
+    }
+
+    for client in others { expect not client.get(path).contains("sender") }
+  }
+}
+
 type Radius = Int where 0 <= it <= 31
 
 // Each turn sends a picture before its step, so that there are enough pictures to judge. It may
@@ -353,6 +380,7 @@ test "the server agrees with a plain list of pictures" (
 
     model.fetch_new()
     model.check_lists()
+    model.check_senders()
     for picture in model.pictures {
       model.check_picture(picture)
       model.check_who_sees(picture)
