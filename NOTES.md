@@ -23,6 +23,7 @@
 16. A handover changes no status, serial or threshold.
 17. An account is disabled, enabled or reset only by someone who outranks it.
 18. A visit gives one sample at most, though the samples that earlier releases saved stay.
+19. Supervisors see who really sent each picture, and nobody else is shown a `sender`.
 
 ## Other rules
 - One server is for one agency, and every supervisor serves all of its hotels.

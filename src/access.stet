@@ -157,6 +157,10 @@ pub fn photo(state: State, viewer: Viewer, id: Str) -> Photo {
 // A hotel isn't told that a picture was ever in doubt, or that it's a retake.
 pub fn Viewer.may_see_flags(self) -> Bool { self is not :hotel(_) }
 
+pub fn Viewer.visible_sender(self, photo: Photo) -> Text? {
+  if self == :supervisor { photo.sender() } else { none }
+}
+
 // A retake can wait on another cleaner's flag, and its sender needs that after a handover too.
 fn Viewer.sent_retake_held_by(self, state: State, flagged_id: Str, flagged: Photo) -> Bool {
   :cleaner(id) = self else return false

@@ -23,7 +23,7 @@ test "a look-alike that an earlier release answered keeps its answer, and counts
   _ = state.add(edit tx, upload_of("other", "close", print))
   reused = state.add(edit tx, upload_of("other", "smaller", print))
   flag = state.photo(reused).flag else panic("it's flagged")
-  [found] = evidence_view(state, reused, flag).matches else panic("there's one match")
+  [found] = evidence_view(state, :supervisor, reused, flag).matches else panic("there's one match")
   expect found.photo == first and found.same_file and found.as_retry
 }
 

@@ -21,12 +21,21 @@ pub data PhotoView is Json {
   size: Int,
   sha256: Text,
   picture: Text,
+  sender: Text?,
   evidence: Text? = none,
   retake_of: Text? = none,
   verdict: Verdict? = none,  // a retake's own, since its evidence shows another photo's
 }
 
+// Supervisors are shown who sent a photo, and nobody else is.
+pub spec fn is_right_sender(viewer: Viewer, photo: Photo?, shown: Text?) -> Bool {
+  photo is some(sent)
+    and if viewer == :supervisor { shown == sent.visit.cleaner } else { shown is none }
+}
+
 pub fn photo_view(viewer: Viewer, id: Str, photo: Photo) -> PhotoView {
+  claim is_right_sender(viewer, photo, result.sender)
+
   view = PhotoView {
     id,
     status: photo.status(),
@@ -40,6 +49,7 @@ pub fn photo_view(viewer: Viewer, id: Str, photo: Photo) -> PhotoView {
     size: photo.file.blob.size,
     sha256: photo.file.sha256,
     picture: "/photos/{id}/picture",
+    sender: viewer.visible_sender(photo),
   }
 
   if not viewer.may_see_flags() { return view }
@@ -54,6 +64,7 @@ pub fn photo_view(viewer: Viewer, id: Str, photo: Photo) -> PhotoView {
 // This has the grids and the fingerprints, so that a cleaner can check each distance.
 pub data EvidenceView is Json {
   photo: Text,
+  sender: Text?,
   status: Status,
   verdict: Verdict?,
   threshold: Int,
@@ -64,9 +75,9 @@ pub data EvidenceView is Json {
   grid: Text,
 }
 
-// It doesn't say who sent the other picture.
 pub data MatchView {
   photo: Text,
+  sender: Text?,
   distance: Int,
   mirrored: Bool,
   turned: Int,
@@ -86,7 +97,7 @@ pub data MatchView {
 // only for supervisors.
 pub data SimilarView is Json { found: format.Flat<MatchView>, visit: Text, status: Status }
 
-pub fn evidence_view(state: State, id: Str, flag: Flag) -> EvidenceView {
+pub fn evidence_view(state: State, viewer: Viewer, id: Str, flag: Flag) -> EvidenceView {
   // It shows the saved flag, with every listed match in its place.
   claim result.threshold == flag.threshold
     and result.match_count == flag.match_count
@@ -100,15 +111,22 @@ pub fn evidence_view(state: State, id: Str, flag: Flag) -> EvidenceView {
       and result.matches[at].same_file == found.is_same_file
   }
 
+  claim is_right_sender(viewer, state.photos.row(id), result.sender)
+  claim every shown in result.matches {
+    is_right_sender(viewer, state.photos.row(shown.photo), shown.sender)
+  }
+
+  flagged = state.photo(id)
   EvidenceView {
     photo: id,
-    status: state.photo(id).status(),
+    sender: viewer.visible_sender(flagged),
+    status: flagged.status(),
     verdict: flag.verdict,
     threshold: flag.threshold,
     typical_distance: flag.typical_distance,
     match_count: flag.match_count,
     matches: flag.matches.map(
-      found => match_view(state, id, found, "/photos/{id}/evidence/{found.photo_id}")
+      found => match_view(state, viewer, id, found, "/photos/{id}/evidence/{found.photo_id}")
     ),
     fingerprint: state.print(id).hex(),
     grid: codec.hex(state.grid(id)),
@@ -117,14 +135,21 @@ pub fn evidence_view(state: State, id: Str, flag: Flag) -> EvidenceView {
 
 pub fn similar_view(state: State, traced_id: Str, found: Match) -> SimilarView {
   other = state.photo(found.photo_id)
-  view = match_view(state, traced_id, found, "/photos/{found.photo_id}/picture")
+  view = match_view(state, :supervisor, traced_id, found, "/photos/{found.photo_id}/picture")
   SimilarView { found: format.Flat(view), visit: other.visit_id, status: other.status() }
 }
 
-fn match_view(state: State, posed_id: Str, found: Match, picture: Str) -> MatchView {
+fn match_view(
+  state: State,
+  viewer: Viewer,
+  posed_id: Str,
+  found: Match,
+  picture: Str,
+) -> MatchView {
   other = state.photo(found.photo_id)
   MatchView {
     photo: found.photo_id,
+    sender: viewer.visible_sender(other),
     distance: found.distance,
     mirrored: found.pose.is_mirrored,
     turned: found.pose.degrees,

@@ -10,7 +10,7 @@ import ./fingerprint { grid_from_hex }
 import ./intake { max_picture_bytes }
 import ./paging { listing, Listing, PageSize, Paging, WholeNumber }
 import ./photo { Photo, Status }
-import ./photo_views { photo_view, PhotoView }
+import ./photo_views { is_right_sender, photo_view, PhotoView }
 import ./pose { PosedPrints }
 import ./screening { Upload }
 import ./state { database, State, Visit }
@@ -187,6 +187,7 @@ spec fn is_fit_to_list(state: State, viewer: Viewer, item: PhotoView) -> Bool {
   state.photos.row(item.id) is some(photo)
     and (is_viewers_own(viewer, photo.visit)
       or (viewer is :cleaner(id) and access.is_cleaners_own(state, id, photo)))
+    and is_right_sender(viewer, photo, item.sender)
     and if viewer is :hotel(_) {
       photo.status() == :accepted
         and item.evidence is none

@@ -2,7 +2,7 @@
 import tasks
 import server/scenarios
 import ./samples { flipped, print_of }
-import ./scenes { add_site, add_visit, give_verdict, jpeg, send, with_server }
+import ./scenes { add_site, add_visit, give_verdict, jpeg, send, with_server, without_senders }
 
 test "a waiting picture's retake is kept, and takes a verdict of its own" with scenarios {
   with_server(() => {
@@ -46,7 +46,8 @@ test "an accepted picture's retake is kept and accepted, and gives no sample" wi
     expect site.desk.get(a.text_at("picture")).bytes() == jpeg("a")
     expect site.desk.get(b.text_at("picture")).bytes() == jpeg("b")
     path = "/photos/{b.text_at("id")}"
-    expect site.boss.get(path).body == b.body and not site.desk.get(path).contains("retake_of")
+    expect without_senders(site.boss.get(path)) == b.body
+    expect not site.desk.get(path).contains("retake_of")
 
     for print in [flipped(print_of(1), 6), print_of(1), print_of(2)] {
       again = send(site, visit, "b", print)

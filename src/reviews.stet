@@ -20,7 +20,8 @@ pub fn add_routes(edit router: http.Router<Text>) {
 
 fn show_evidence(caller: SignedIn<Text>, request: Request, id: Str) -> EvidenceView {
   database.read(request, state => {
-    evidence_view(state, id, access.flag(state, access.viewer_for(state, caller), id))
+    viewer = access.viewer_for(state, caller)
+    evidence_view(state, viewer, id, access.flag(state, viewer, id))
   })
 }
 

@@ -2,7 +2,9 @@ import codec
 import tasks
 import server/scenarios
 import ./samples { flipped, grid_with, print_of }
-import ./scenes { add_site, add_visit, give_verdict, jpeg, send, Site, with_server }
+import ./scenes {
+  add_site, add_visit, give_verdict, jpeg, send, senders_in, Site, with_server, without_senders,
+}
 
 test "a cleaner sees the evidence, including another cleaner's picture but not their name"
     with scenarios {
@@ -13,7 +15,8 @@ test "a cleaner sees the evidence, including another cleaner's picture but not t
     path = send(savoy, add_visit(savoy, 1), "c", flipped(print_of(1), 3)).text_at("evidence")
 
     evidence = savoy.cleaner.get(path)
-    expect evidence.body == savoy.boss.get(path).body
+    expect evidence.body == without_senders(savoy.boss.get(path))
+    expect senders_in(savoy.boss.get(path)) == [savoy.cleaner_id, astor.cleaner_id]
     expect evidence.int_at("threshold") == 16 and evidence.int_at("matches.0.distance") == 3
     expect evidence.text_at("fingerprint") == flipped(print_of(1), 3).hex()
     expect evidence.text_at("matches.0.photo") == original

@@ -144,3 +144,10 @@ pub fn senders_in(reply: Reply) -> List<Text> {
   others = (shown.items + shown.matches).map(it => copy it.sender)
   if shown.sender is some(own) { [own] + others } else { others }
 }
+
+// Returns a supervisor's reply as a cleaner would get it.
+pub fn without_senders(reply: Reply) -> Text {
+  var body = reply.body
+  for sender in senders_in(reply) { body = body.replace(",\"sender\":\"{sender}\"", "") }
+  body
+}
