@@ -1,7 +1,9 @@
 import tasks
 import server/scenarios { Reply, TestClient }
 import ./samples { flipped, print_of }
-import ./scenes { add_site, add_visit, give_verdict, send, Site, try_schedule, with_server }
+import ./scenes {
+  add_site, add_visit, give_verdict, listed, refusal, send, Site, try_schedule, with_server,
+}
 
 fn list_after(client: TestClient, site: Site, after: Str) -> Reply {
   client.get("/hotels/{site.hotel}/photos?after={after}")
@@ -68,6 +70,60 @@ test "`after` is any whole number from 0 up, and no cursor leads outside it" wit
     }
 
     expect site.boss.get("/hotels/nowhere/photos").status() == 404
+  })
+}
+
+// Returns each of the server's files, as it was while the server was stopped.
+fn back_up() -> Map<Text, List<u8>> {
+  scenarios.send_sigterm()
+  backup = scenarios.main_host().edit_disk(disk => copy disk.files)
+  scenarios.start([])
+  backup
+}
+
+fn restore(backup: Map<Text, List<u8>>) {
+  scenarios.send_sigterm()
+  for path in scenarios.main_host().edit_disk(disk => disk.files.keys()) {
+    scenarios.remove_file(path)
+  }
+
+  for path, contents in backup { scenarios.write_file(path, contents) }
+  scenarios.start([])
+}
+
+test "a hotel that's ahead of a restored backup is told so" with scenarios {
+  with_server(() => {
+    (site, other) = (add_site("astor"), add_site("savoy"))
+    expect with_serials(list_after(site.desk, site, "0")).is_empty()
+    expect refusal(list_after(site.desk, site, "1")) == (409, "unknown_serial")
+
+    a = send(site, add_visit(site, 1), "a", print_of(1))
+    backup = back_up()
+    for round in 2..=4 {
+      _ = send(site, add_visit(site, round), "{round}", print_of(round))
+    }
+
+    expect with_serials(list_after(site.desk, site, "4")).is_empty()
+    fetched = listed(site.desk, "/hotels/{site.hotel}/photos")
+
+    restore(backup)
+    for client in [site.desk, site.boss] {
+      expect refusal(list_after(client, site, "4")) == (409, "unknown_serial")
+    }
+
+    for outsider in [site.cleaner, other.desk] {
+      expect list_after(outsider, site, "4").status() == 404
+    }
+
+    expect site.boss.get("/hotels/nowhere/photos?after=4").status() == 404
+    expect list_after(site.desk, site, "4&limit=0").status() == 400
+
+    e = send(site, add_visit(site, 2), "e", print_of(5))
+    expect e.int_at("serial") == 2 and not fetched.has(e.text_at("id"))
+    expect refusal(list_after(site.desk, site, "4")) == (409, "unknown_serial")
+    expect with_serials(list_after(site.desk, site, "2")).is_empty()
+    expect with_serials(list_after(site.desk, site, "0"), "id")
+      == [(a.text_at("id"), 1), (e.text_at("id"), 2)]
   })
 }
 
