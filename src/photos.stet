@@ -119,8 +119,19 @@ fn page_of_hotel(
   after: Int,
   paging: Paging,
 ) -> Listing<PhotoView> {
-  claim succeeds
-    == (state.hotels.row(hotel) is not none and (viewer == :supervisor or viewer == :hotel(hotel)))
+  spec is_open =
+    state.hotels.row(hotel) is not none and (viewer == :supervisor or viewer == :hotel(hotel))
+  claim if not is_open { fails error.Error { status: 404, .. } }
+
+  // Whoever is ahead of the serials would miss the photos that get the next ones.
+  spec is_reached = after <= 0 or any serial: Int {
+    serial >= after and state.serials.row((hotel, serial)) is not none
+  }
+
+  claim if is_open and state.has_sound_serials() {
+    if is_reached { succeeds } else { fails error.Error { status: 409, .. } }
+  }
+
   claim if succeeds {
     every item in result.items { is_fit_to_list(state, viewer, item) }
   }
