@@ -13,7 +13,7 @@
 6. A hotel gets the accepted pictures of its own rooms, and no others.
 7. A picture or a verdict that the service has acknowledged is never lost.
 8. A room type with no `separate` verdict never has a threshold below 8.
-9. A hotel that always asks after the highest serial it has gets each of its accepted pictures exactly once, and no others.
+9. Unless a backup is restored, a hotel that always asks after the highest serial it has gets each of its accepted pictures exactly once, and no others.
 10. Mirroring or turning an upload's grid never changes the status that it gets, what it's a retake of, or its matches and their distances.
 11. A trace's pages give each similar picture once, and one that arrives meanwhile makes them repeat or skip no other.
 12. Only supervisors trace, and tracing changes nothing.

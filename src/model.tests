@@ -214,6 +214,7 @@ fn Model.fetch_new(edit self) {
 
     own = @accepted.filter(it => it.sent.visit % 2 == number)
     expect @fetched[number] == List.filled_by(own.size, at => (copy own[at].id, at + 1))
+    expect site.desk.get("/hotels/{site.hotel}/photos?after={own.size + 1}").status() == 409
   }
 }
 

@@ -13,6 +13,7 @@ import ./photo { Photo, Status }
 import ./photo_views { is_right_sender, photo_view, PhotoView }
 import ./pose { PosedPrints }
 import ./screening { Upload }
+import ./serials
 import ./state { database, State, Visit }
 
 pub fn add_routes(edit router: http.Router<Text>) {
@@ -146,6 +147,12 @@ fn page_of_hotel(
   }
 
   _ = access.hotel_to_fetch_for(state, viewer, hotel)
+
+  // A hotel can have such a serial if a backup has been restored.
+  if after > serials.highest(state, hotel) {
+    fail error.conflict("this hotel has no such serial, so fetch again from 0", code: "unknown_serial")
+  }
+
   ids = state.serials.all().under(hotel).after((hotel, after))
   page = ids.page<Text>(paging.from, paging.limit, (_, id) => id)
   prove every id in page.items {
@@ -165,6 +172,12 @@ fn page_of_hotel(
   }
 
   items = page.items.filter_map(id => view_if_seen(state, viewer, id, state.photo(id)))
+  prove every item in items {
+    page.items.has(item.id)
+      and state.photos.row(item.id) is some(photo)
+      and (item.hotel, item.status, item.serial) == (photo.visit.hotel, photo.status(), photo.serial)
+  }
+
   Listing { items, next: page.next }
 }
 

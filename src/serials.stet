@@ -8,6 +8,18 @@ const photos_per_change = 5_000
 
 fn needs_serial(photo: Photo) -> Bool { photo.status() == :accepted and photo.serial is none }
 
+pub fn highest(state: State, hotel: Str) -> Int {
+  claim result == 0 or state.serials.row((hotel, result)) is not none
+  claim every serial: Int {
+    if state.serials.row((hotel, serial)) is not none { serial <= result }
+  }
+
+  match state.serials.all().under(hotel).reversed().limit(1).keys().first() {
+    some((_, serial)) => serial
+    none => 0
+  }
+}
+
 // Gives the photo its hotel's next serial. Call this in the change that accepts it.
 pub fn number_if_accepted(edit state: State, id: Str) {
   claim identical(state, State { ..old state, photos: state.photos, serials: state.serials })
@@ -29,11 +41,7 @@ pub fn number_if_accepted(edit state: State, id: Str) {
   if not needs_serial(photo) { return }
 
   hotel = photo.visit.hotel
-  serial = match state.serials.all().under(hotel).reversed().limit(1).keys().first() {
-    some((_, last)) => last + 1
-    none => 1
-  }
-
+  serial = highest(state, hotel) + 1
   state.serials.insert((hotel, serial), id)
   state.photos.put(id, Photo { ..photo, serial })
 }

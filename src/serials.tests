@@ -47,7 +47,8 @@ test "a hotel gets a picture that's cleared after it has fetched a later day's" 
   })
 }
 
-test "`after` is any whole number from 0 up, and no cursor leads outside it" with scenarios {
+test "`after` is a whole number from 0 to the highest serial, and no cursor leads outside it"
+    with scenarios {
   with_server(() => {
     (site, other) = (add_site("astor"), add_site("savoy"))
     for round in 1..=3 {
@@ -60,7 +61,7 @@ test "`after` is any whole number from 0 up, and no cursor leads outside it" wit
     }
 
     for after in ["4", "9223372036854775807", "9".repeat(30)] {
-      expect list_after(site.desk, site, after).int_at("items.size") == 0
+      expect refusal(list_after(site.desk, site, after)) == (409, "unknown_serial")
     }
 
     for owner in [site, other] {
