@@ -41,3 +41,30 @@ test "a former cleaner's unfinished uploads don't block the visit" with scenario
     expect send_large(ann, add_visit(ann, 2), 4) == 201
   })
 }
+
+type CleanerNumber = Int where 0 <= it < 3
+
+// In each turn, the visit goes to a cleaner, who sends a picture. Then any of them may stall.
+test "however a visit changes hands, a cleaner who has no unfinished uploads is never held up" (
+  turns: [(CleanerNumber, CleanerNumber?); 3],
+) with scenarios {
+  set_time_limit(5m)
+  with_server(() => {
+    ann = add_site("astor")
+    cleaners = [ann, add_cleaner(ann, "bob"), add_cleaner(ann, "cy")]
+    visit = add_visit(ann, 1)
+    var stalling = Set<CleanerNumber>()
+    for turn, (holder, staller) in turns {
+      hand_to(cleaners[holder], visit)
+      if not stalling.has(holder) { expect send_large(cleaners[holder], visit, turn) == 201 }
+      if staller is some(number) and not stalling.has(number) {
+        stall(cleaners[number], visit)
+        stalling.add(number)
+      }
+    }
+
+    for turn, (sender, _) in turns {
+      if not stalling.has(sender) { expect send_large(cleaners[sender], visit, turn) == 200 }
+    }
+  })
+}
