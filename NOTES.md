@@ -24,6 +24,7 @@
 17. An account is disabled, enabled or reset only by someone who outranks it.
 18. A visit gives one sample at most, though the samples that earlier releases saved stay.
 19. Supervisors see who really sent each picture, and nobody else is shown a `sender`.
+20. One cleaner's unfinished uploads never count against another's, except in the limits on the whole server.
 
 ## Other rules
 - One server is for one agency, and every supervisor serves all of its hotels.
@@ -36,6 +37,7 @@
 - A file that's kept as a former cleaner's photo is a retry for them and for the visit's cleaner. Any other picture from a former cleaner gets 404, even one that was on its way during the handover.
 - A room's new type applies to visits that are scheduled afterward.
 - A visit takes up to 50 pictures, counting retakes, at any time. Each shows when it was uploaded.
+- A cleaner's unfinished uploads to one visit may add up to 1 GiB. Past that, their next to it can get 503.
 - A file that an earlier release answered as a look-alike still gets that photo, with its status, and counts as sent. Only its hash was kept, so an altered copy of one is compared with the kept pictures alone.
 - A retake that waits keeps its `evidence` link for good. That shows the flagged picture's status and verdict, so the retake's own `verdict` is in its details. A retake of a picture that's already cleared has no link.
 - Pictures that are waiting or rejected are searched too.

@@ -9,7 +9,8 @@ import ./screening { is_fresh, is_new_file, is_retry, is_true_flag, Upload, was_
 import ./serials
 import ./state { State }
 
-// Together these stay within the store's quota of 1 GiB for each owner of files, which is a visit.
+// Together these stay within the store's quota of 1 GiB for each owner of files, which is one
+// cleaner at one visit.
 pub const max_picture_bytes = 20 << 20
 pub const max_photos_per_visit = 50
 

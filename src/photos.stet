@@ -54,7 +54,9 @@ fn upload(
     database,
     (state, tx) => {
       _ = access.visit_to_photograph(state, tx, id)
-      copy id
+
+      // This is the file's owner, whose unfinished uploads share a limit.
+      "{id}/{tx.user_id}"
     },
     (state, tx, file, file_type) => {
       visit = access.visit_to_photograph(state, tx, id)
