@@ -1,8 +1,7 @@
 # Notes
 
 ## Open questions
-- Should a visit's new cleaner see the pictures that were sent before the handover? The ticket doesn't say. For now they do, with any evidence, since their own upload can be a retry or a retake of one.
-- Should a former cleaner's retry get 404? For now it gets its photo, since rule 2 says that it's still a retry, and it adds no picture.
+None.
 
 ## Rules that must always hold
 1. Flags and tracing find exactly what comparing every picture in all eight poses would.
