@@ -152,7 +152,10 @@ fn page_of_hotel(
 
   // A hotel can have such a serial if a backup has been restored.
   if after > serials.highest(state, hotel) {
-    fail error.conflict("this hotel has no such serial, so fetch again from 0", code: "unknown_serial")
+    fail error.conflict(
+      "this hotel has no such serial, so fetch again from 0",
+      code: "unknown_serial",
+    )
   }
 
   ids = state.serials.all().under(hotel).after((hotel, after))
@@ -177,7 +180,8 @@ fn page_of_hotel(
   prove every item in items {
     page.items.has(item.id)
       and state.photos.row(item.id) is some(photo)
-      and (item.hotel, item.status, item.serial) == (photo.visit.hotel, photo.status(), photo.serial)
+      and (item.hotel, item.status, item.serial)
+        == (photo.visit.hotel, photo.status(), photo.serial)
   }
 
   Listing { items, next: page.next }
