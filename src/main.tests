@@ -76,6 +76,7 @@ fn set_up_customer(name: Str) -> Customer {
   _ = site.boss.get("/photos/{sent[0].text_at("id")}/similar?within=20")
   _ = give_verdict(site.boss, sent[1], "separate", name)
   _ = give_verdict(site.boss, sent[2], "reused", name)
+  _ = site.desk.get("/hotels/{site.hotel}/photos?after=1")
   _ = scenes.add_account(site.boss, "{name}-supervisor", "supervisor")
 
   password = "{name}-desk password"
