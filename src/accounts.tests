@@ -44,6 +44,19 @@ test "a disabled account is shut out until it's enabled" with scenarios {
   })
 }
 
+test "logging out ends that session for good, and no other" with scenarios {
+  with_server(() => {
+    _ = add_account(scenes.log_in("boss"), "ann", "cleaner")
+    (first, second) = (scenes.log_in("ann"), scenes.log_in("ann"))
+    expect first.post("/logout", "").status() == 204
+    expect first.get("/visits").status() == 401 and second.get("/visits").status() == 200
+
+    scenarios.kill()
+    scenarios.start([])
+    expect first.get("/visits").status() == 401 and second.get("/visits").status() == 200
+  })
+}
+
 test "a new password replaces the one that the supervisor knows" with scenarios {
   with_server(() => {
     _ = add_account(scenes.log_in("boss"), "ann", "cleaner")

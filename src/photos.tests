@@ -1,6 +1,9 @@
 import server/scenarios { kill, start }
 import ./samples { print_of }
-import ./scenes { add_site, add_visit, jpeg, listed, send, with_grid, with_server }
+import ./scenes {
+  add_site, add_visit, is_time_since, jpeg, listed, refusal, send, try_schedule, with_grid,
+  with_server,
+}
 
 test "a hotel downloads the picture that was sent, even after a crash" with scenarios {
   with_server(() => {
@@ -34,6 +37,46 @@ test "an upload needs the visit's own cleaner, a grid and a picture" with scenar
       expect with_grid(site.cleaner, print_of(1)).call_with_bytes("POST", path, body).status()
         == 415
     }
+  })
+}
+
+test "a PNG or a WebP is downloaded as it was sent, and a GIF or too large a JPEG is refused"
+    with scenarios {
+  with_server(() => {
+    site = add_site("astor")
+    path = "/visits/{add_visit(site, 1)}/photos"
+    png: List<u8> = [0x89, 'P', 'N', 'G', 13, 10, 26, 10, 0, 0, 0, 13, 'I', 'H', 'D', 'R']
+    webp = concat(["RIFF", [u8(8), 0, 0, 0], "WEBPVP8 "])
+    for seed, (kind, file) in [("png", png), ("webp", webp)] {
+      sent = with_grid(site.cleaner, print_of(seed)).call_with_bytes("POST", path, file)
+      expect sent.status() == 201 and sent.text_at("status") == "accepted"
+      expect sent.text_at("media_type") == "image/{kind}"
+
+      picture = site.desk.get(sent.text_at("picture"))
+      expect picture.bytes() == file and picture.header("content-type") == "image/{kind}"
+      name = "2027-03-01-{sent.text_at("id")}.{kind}"
+      expect picture.header("content-disposition").contains("filename=\"{name}\"")
+    }
+
+    cleaner = with_grid(site.cleaner, print_of(2))
+    expect refusal(cleaner.call_with_bytes("POST", path, "GIF89a of a room")) == (415, "bad_type")
+    var too_large = jpeg("a")
+    too_large.grow_to(20_971_521, 0)
+    expect cleaner.call_with_bytes("POST", path, too_large).status() == 413
+    expect listed(site.boss, path).size == 2
+  })
+}
+
+test "a picture is taken whatever its visit's day is, and shows when it was sent" with scenarios {
+  with_server(() => {
+    site = add_site("astor")
+    visit = try_schedule(site, "2099-01-01").text_at("id")
+    scenarios.wait(1h)
+    before = Clock.now()
+    sent = send(site, visit, "a", print_of(1))
+    expect sent.status() == 201 and sent.text_at("status") == "accepted"
+    expect sent.int_at("serial") == 1 and sent.text_at("day") == "2099-01-01"
+    expect is_time_since(sent, "uploaded_at", before)
   })
 }
 

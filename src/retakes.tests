@@ -2,7 +2,10 @@
 import tasks
 import server/scenarios
 import ./samples { flipped, print_of }
-import ./scenes { add_site, add_visit, give_verdict, jpeg, send, with_server, without_senders }
+import ./scenes {
+  add_cleaner, add_site, add_visit, found, give_verdict, items_of, jpeg, matches_of, refusal, send,
+  trace_of, with_server, without_senders,
+}
 
 test "a waiting picture's retake is kept, and takes a verdict of its own" with scenarios {
   with_server(() => {
@@ -79,6 +82,41 @@ test "a retake may be close to another visit's picture, but can't be that very f
     expect evidence.int_at("match_count") == 1
     expect evidence.text_at("matches.0.photo") == c.text_at("id")
     expect evidence.json_at("matches.0.same_file") == "true"
+  })
+}
+
+test "an accepted retake stays accepted, even once a trace shows it to be a copy" with scenarios {
+  with_server(() => {
+    ann = add_site("astor")
+    (bob, visit) = (add_cleaner(ann, "bob"), add_visit(ann, 2))
+    p = send(bob, add_visit(bob, 1), "p", print_of(1))
+    a = send(ann, visit, "a", flipped(print_of(1), 17))
+    b = send(ann, visit, "b", flipped(print_of(1), 1))
+    expect [p, a, b].all(sent => sent.text_at("status") == "accepted")
+    expect b.text_at("retake_of") == a.text_at("id")
+
+    expect items_of(trace_of(ann.boss, b)) == [found(p, 1, false, 0)]
+    expect refusal(give_verdict(ann.boss, b, "reused")) == (409, "not_flagged")
+    expect ann.desk.get("/photos/{b.text_at("id")}").int_at("serial") == 3
+    expect ann.desk.get(b.text_at("picture")).bytes() == jpeg("b")
+  })
+}
+
+test "a waiting retake's evidence can leave out the picture that it copies, but its trace has it"
+    with scenarios {
+  with_server(() => {
+    ann = add_site("astor")
+    (bob, visit) = (add_cleaner(ann, "bob"), add_visit(ann, 3))
+    x = send(bob, add_visit(bob, 1), "x", print_of(1))
+    y = send(bob, add_visit(bob, 2), "y", flipped(print_of(1), 32))
+    expect [x, y].all(sent => sent.text_at("status") == "accepted")
+
+    c = send(ann, visit, "c", flipped(print_of(1), 15))
+    d = send(ann, visit, "d", flipped(print_of(1), 31))
+    expect c.text_at("status") == "under_review" and d.text_at("retake_of") == c.text_at("id")
+    expect d.text_at("evidence") == c.text_at("evidence")
+    expect matches_of(ann, d) == [found(x, 15, false, 0)]
+    expect items_of(trace_of(ann.boss, d)) == [found(y, 1, false, 0), found(x, 31, false, 0)]
   })
 }
 

@@ -3,7 +3,8 @@ import tasks
 import server/scenarios
 import ./samples { flipped, grid_with, print_of }
 import ./scenes {
-  add_site, add_visit, give_verdict, jpeg, send, senders_in, Site, with_server, without_senders,
+  add_account, add_cleaner, add_site, add_visit, give_verdict, is_time_since, jpeg, log_in, send,
+  senders_in, Site, with_server, without_senders,
 }
 
 test "a cleaner sees the evidence, including another cleaner's picture but not their name"
@@ -131,6 +132,34 @@ test "a rejected copy that's altered and sent again still waits for a review" wi
     evidence = site.cleaner.get(altered.text_at("evidence"))
     expect evidence.int_at("match_count") == 1 and evidence.int_at("matches.0.distance") == 3
     expect evidence.text_at("matches.0.photo") == rejected.text_at("id")
+  })
+}
+
+test "a note takes up to 4,000 bytes, and repeating a finding leaves the first verdict as it was"
+    with scenarios {
+  with_server(() => {
+    ann = add_site("astor")
+    bob = add_cleaner(ann, "bob")
+    sue_id = add_account(ann.boss, "sue", "supervisor").text_at("id")
+    (sue, note) = (log_in("sue"), "é".repeat(2_000))
+    _ = send(bob, add_visit(bob, 1), "p", print_of(1))
+    a = send(ann, add_visit(ann, 2), "a", flipped(print_of(1), 10))
+    path = a.text_at("evidence")
+
+    expect give_verdict(sue, a, "reused", note + "!").status() == 400
+    expect sue.get(path).text_at("status") == "under_review"
+    before = Clock.now()
+    judged = give_verdict(sue, a, "reused", note)
+    expect judged.status() == 200 and judged.text_at("status") == "rejected"
+    evidence = sue.get(path)
+    expect evidence.text_at("verdict.note") == note
+    expect evidence.text_at("verdict.supervisor") == sue_id
+    expect is_time_since(evidence, "verdict.given_at", before)
+
+    scenarios.wait(1h)
+    expect give_verdict(ann.boss, a, "reused", "Another note").status() == 200
+    expect sue.get(path).body == evidence.body
+    expect ann.boss.get("/hotels/{ann.hotel}/thresholds").int_at("items.0.verdicts") == 1
   })
 }
 

@@ -41,6 +41,11 @@ pub fn try_reset(by: TestClient, id: Str, password: Str) -> Reply {
 
 pub fn refusal(reply: Reply) -> (Int, Text) { (reply.status(), reply.text_at("error")) }
 
+// Whether the reply's time at `path` is from `start` to now. The server keeps whole milliseconds.
+pub fn is_time_since(reply: Reply, path: Str, start: Moment) -> Bool {
+  start.ms() <= json.decode<Moment>(reply.json_at(path)).ms() <= Clock.now().ms()
+}
+
 // A hotel whose room 101 is a double, with its front desk and a cleaner.
 pub data Site {
   boss: TestClient,

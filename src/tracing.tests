@@ -3,8 +3,8 @@ import tasks
 import server/scenarios { anonymous, Reply }
 import ./samples { flipped, grid_with, mirrored, print_of }
 import ./scenes {
-  add_site, add_visit, Found, found, give_verdict, items_of, jpeg, send, send_grid, Site, trace_of,
-  with_server,
+  add_cleaner, add_site, add_visit, Found, found, give_verdict, items_of, jpeg, send, send_grid,
+  Site, trace_of, with_server,
 }
 
 test "a trace lists the same file and then the closest, from every hotel and status"
@@ -160,5 +160,27 @@ test "a cursor that isn't the trace's own gives the first page" with scenarios {
     for limit in [0, 201] {
       expect trace_of(site.boss, a, "limit={limit}").status() == 400
     }
+  })
+}
+
+test "a cursor keeps its place when `within` is lowered past it" with scenarios {
+  with_server(() => {
+    ann = add_site("astor")
+    bob = add_cleaner(ann, "bob")
+    p = send(bob, add_visit(bob, 1), "p", print_of(1))
+    copies = [5, 10, 20].map(bits => {
+      found(send(ann, add_visit(ann, bits), "{bits}", flipped(print_of(1), bits)), bits, false, 0)
+    })
+
+    first = trace_of(ann.boss, p, "limit=2")
+    expect items_of(first) == copies[..2]
+    from = "from={first.text_at("next")}"
+    second = trace_of(ann.boss, p, "limit=2&{from}")
+    expect items_of(second) == copies[2..] and second.json_at("next") == "null"
+
+    narrowed = trace_of(ann.boss, p, "within=7&{from}")
+    expect narrowed.status() == 200 and items_of(narrowed).is_empty()
+    expect narrowed.json_at("next") == "null"
+    expect items_of(trace_of(ann.boss, p, "within=7")) == copies[..1]
   })
 }
