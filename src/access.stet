@@ -100,7 +100,7 @@ pub fn check_upload(state: State, tx: Tx, upload: Upload) {
   }
 
   // A file that was kept as their photo is never refused.
-  claim if fails and screening.is_retry(state, upload) {
+  claim if fails and screening.is_retry(state, upload.probe()) {
     any id: Text {
       state.has_answered(upload.visit_id, upload.file.sha256, id)
         and state.photos.row(id)?.visit.cleaner != tx.user_id
@@ -108,7 +108,7 @@ pub fn check_upload(state: State, tx: Tx, upload: Upload) {
   }
 
   if upload.visit.cleaner == tx.user_id { return }
-  first = error.found(screening.earlier_answer(state, upload))
+  first = error.found(screening.earlier_answer(state, upload.probe()))
   if state.photo(first).sender() != tx.user_id { fail error.not_found() }
 }
 

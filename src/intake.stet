@@ -47,7 +47,7 @@ pub fn submit(edit state: State, edit tx: Tx, upload: Upload) -> Outcome {
   }
 
   // Any other file is added, so it can't get another file's verdict.
-  claim if succeeds and result is :retry(_) { is_retry(old state, upload) }
+  claim if succeeds and result is :retry(_) { is_retry(old state, upload.probe()) }
 
   // Whatever has been learned, a file that's been sent before never reaches a hotel without a
   // review. Nor does a near-exact copy, unless it's a retake.
@@ -56,8 +56,8 @@ pub fn submit(edit state: State, edit tx: Tx, upload: Upload) -> Outcome {
       and state.photos.row(id) is some(new)
       and new.status() != :under_review {
     new.status() == :accepted
-      and is_new_file(old state, upload)
-      and (new.retake is not none or is_fresh(old state, upload, 4))
+      and is_new_file(old state, upload.probe())
+      and (new.retake is not none or is_fresh(old state, upload.probe(), 4))
   }
 
   // Only a visit's limit refuses an upload, and looking like another picture never does.
@@ -82,22 +82,30 @@ pub fn submit(edit state: State, edit tx: Tx, upload: Upload) -> Outcome {
       (some(retake), _) => (old state).photos.row(retake.original_id)?.status() == new.status()
         and identical(state.calibrations, (old state).calibrations)
       (none, some(flag)) =>
-        new.status() == :under_review and is_true_flag(old state, upload, learned, flag)
-      (none, none) => new.status() == :accepted and is_fresh(old state, upload, learned)
+        new.status() == :under_review and is_true_flag(old state, upload.probe(), learned, flag)
+      (none, none) => new.status() == :accepted and is_fresh(old state, upload.probe(), learned)
     }
   }
 
   claim if succeeds and result is :added(id) { was_screened(old state, state, id) }
 
-  if screening.earlier_answer(state, upload) is some(id) { return :retry(id) }
+  claim state.samples_only_new_visits_since(old state)
+
+  probe = upload.probe()
+  if screening.earlier_answer(state, probe) is some(id) { return :retry(id) }
 
   if state.photos.count_by(it => it.visit, upload.visit_id) >= max_photos_per_visit {
     fail error.conflict("this visit has too many pictures", code: "too_many_photos")
   }
 
-  threshold = state.calibration(upload.visit).threshold()
-  retake = screening.retake_for(state, upload, threshold)
-  flag = if retake is none { screening.flag_for(state, upload, threshold) } else { none }
+  calibration = state.calibration(upload.visit)
+  threshold = calibration.threshold()
+  retake = screening.retake_for(state, probe, threshold)
+  flag = if retake is none {
+    screening.flag_for(state, probe, threshold, calibration)
+  } else {
+    none
+  }
 
   id = tx.new_id()
   Upload { visit_id, visit, file, media_type, grid, poses } = upload

@@ -4,13 +4,11 @@ import server/http { Request, Staff }
 import server/verbs { Verbs }
 import ./access
 import ./distance_index { max_radius, Radius }
+import ./matching { closeness, compare, is_closer, is_true_comparison, Probe, resembles }
 import ./paging { Listing, PageSize, Paging, WholeNumber }
 import ./photo { Match, Photo }
 import ./photo_views { similar_view, SimilarView }
 import ./pose { PosedPrints }
-import ./screening {
-  all_matches, closeness, compare, is_closer, is_same_file, is_true_match, Upload,
-}
 import ./state { database, State }
 
 pub fn add_routes(edit router: http.Router<Text>) {
@@ -37,7 +35,7 @@ fn list(
     // gives the first page.
     last_id = paging.from.strip_prefix("{id}.")
     after = if last_id is some(last) and state.photos.has(last) { some(copy last) } else { none }
-    page = page_of_similar(state, as_upload(state, id), radius, after, paging.limit)
+    page = page_of_similar(state, probe_for(state, id), radius, after, paging.limit)
     Listing {
       items: page.items.map(found => similar_view(state, id, found)),
       next: page.next.map(last => "{id}.{last}"),
@@ -45,27 +43,25 @@ fn list(
   })
 }
 
-// A trace compares a photo with the others as if it were arriving now.
-fn as_upload(state: State, id: Str) -> Upload {
+fn probe_for(state: State, id: Str) -> Probe {
   claim state.photos.row(id) is some(photo)
     and result.visit_id == photo.visit_id
-    and result.file.sha256 == photo.file.sha256
+    and result.sha256 == photo.file.sha256
   claim state.grids.row(id) is some(saved) and result.poses == PosedPrints(saved)
 
-  Photo { visit_id, visit, file, media_type, .. } = state.photo(id)
-  grid = state.grid(id)
-  Upload { visit_id, visit, file, media_type, grid, poses: PosedPrints(grid) }
+  Photo { visit_id, file, .. } = state.photo(id)
+  Probe { visit_id, sha256: file.sha256, poses: PosedPrints(state.grid(id)) }
 }
 
 // Whether the photo `id` is another visit's, and is the same file or close enough in some pose.
-spec fn is_similar(state: State, traced: Upload, radius: Int, id: Text) -> Bool {
+spec fn is_similar(state: State, traced: Probe, radius: Int, id: Text) -> Bool {
   state.photos.row(id) is some(other)
     and other.visit_id != traced.visit_id
-    and (is_same_file(state, traced, id) or state.index.is_similar(id, traced.poses, radius))
+    and resembles(state, traced, radius, id)
 }
 
 // Whether the photo `id` belongs after `last`. Ids are in order of time.
-spec fn follows(state: State, traced: Upload, last: Text?, id: Text) -> Bool {
+spec fn follows(state: State, traced: Probe, last: Text?, id: Text) -> Bool {
   before = last else return true
   is_closer(state, traced, before, id) or (not is_closer(state, traced, id, before) and before < id)
 }
@@ -74,14 +70,14 @@ spec fn follows(state: State, traced: Upload, last: Text?, id: Text) -> Bool {
 // are more. Two photos never change places, so one that arrives between pages disturbs no other.
 fn page_of_similar(
   state: State,
-  traced: Upload,
+  traced: Probe,
   radius: Radius,
   after: Text?,
   limit: PageSize,
 ) -> Listing<Match> {
   claim every found in result.items {
     is_similar(state, traced, radius, found.photo_id)
-      and is_true_match(state, traced, radius, found)
+      and is_true_comparison(state, traced, found)
       and follows(state, traced, after, found.photo_id)
   }
 
@@ -108,10 +104,10 @@ fn page_of_similar(
   Listing { items: rest.first_items(limit), next }
 }
 
-fn similar_after(state: State, traced: Upload, radius: Radius, after: Text?) -> List<Match> {
+fn similar_after(state: State, traced: Probe, radius: Radius, after: Text?) -> List<Match> {
   claim every found in result {
     is_similar(state, traced, radius, found.photo_id)
-      and is_true_match(state, traced, radius, found)
+      and is_true_comparison(state, traced, found)
       and follows(state, traced, after, found.photo_id)
   }
 
@@ -127,16 +123,13 @@ fn similar_after(state: State, traced: Upload, radius: Radius, after: Text?) -> 
     }
   }
 
-  own_photos = state.photos.all_with_key(it => it.visit, traced.visit_id).keys()
   last_listed = after.map(id => compare(state, traced, id))
-  rest = all_matches(state, traced, radius).filter(found => {
-    not own_photos.has(found.photo_id)
-      and (last_listed is not some(last) or closeness(last) < closeness(found))
-  })
+  rest = matching.search(state, traced, radius, :other_visits)
+    .filter(found => last_listed is not some(last) or closeness(last) < closeness(found))
 
   prove rest.all_distinct(found => found.photo_id)
   sorted = rest.sorted_by(closeness)
   prove sorted.all_distinct(found => found.photo_id)
-  prove every found in sorted { is_true_match(state, traced, radius, found) }
+  prove every found in sorted { is_true_comparison(state, traced, found) }
   sorted
 }
