@@ -77,7 +77,7 @@ pub fn visit_to_photograph(state: State, tx: Tx, id: Str) -> Visit {
       and (saved.cleaner == tx.user_id or any photo_id: Text {
         state.photos.row(photo_id) is some(sent)
           and sent.visit_id == id
-          and sent.visit.cleaner == tx.user_id
+          and sent.sender() == tx.user_id
       }))
 
   claim if succeeds { state.visits.row(id) == result }
@@ -91,11 +91,13 @@ pub fn visit_to_photograph(state: State, tx: Tx, id: Str) -> Visit {
 
 // Anyone but the visit's cleaner can only retry a photo of their own.
 pub fn check_upload(state: State, tx: Tx, upload: Upload) {
-  claim if upload.visit.cleaner == tx.user_id { succeeds }
-  claim if succeeds and upload.visit.cleaner != tx.user_id {
+  spec has_visit_now = upload.visit.cleaner == tx.user_id
+  claim if has_visit_now { succeeds }
+  claim if succeeds and not has_visit_now {
     any id: Text {
       state.has_answered(upload.visit_id, upload.file.sha256, id)
-        and state.photos.row(id)?.visit.cleaner == tx.user_id
+        and state.photos.row(id) is some(first)
+        and first.sender() == tx.user_id
     }
   }
 
@@ -103,13 +105,14 @@ pub fn check_upload(state: State, tx: Tx, upload: Upload) {
   claim if fails and screening.is_retry(state, upload.probe()) {
     any id: Text {
       state.has_answered(upload.visit_id, upload.file.sha256, id)
-        and state.photos.row(id)?.visit.cleaner != tx.user_id
+        and state.photos.row(id) is some(first)
+        and first.sender() != tx.user_id
     }
   }
 
   if upload.visit.cleaner == tx.user_id { return }
-  first = error.found(screening.earlier_answer(state, upload.probe()))
-  if state.photo(first).sender() != tx.user_id { fail error.not_found() }
+  first_id = error.found(screening.earlier_answer(state, upload.probe()))
+  if state.photo(first_id).sender() != tx.user_id { fail error.not_found() }
 }
 
 pub fn photo_to_judge(state: State, tx: Tx, id: Str) -> Photo {
@@ -134,16 +137,24 @@ pub fn Viewer.may_see_photo(self, state: State, photo: Photo) -> Bool {
   }
 }
 
-// Whether the cleaner sent the photo, or has its visit now.
-pub spec fn is_cleaners_own(state: State, cleaner: Text, saved: Photo) -> Bool {
-  saved.visit.cleaner == cleaner or state.visits.row(saved.visit_id)?.cleaner == cleaner
+// A cleaner's own list has just the photos that they sent, whoever has their visits now.
+pub fn Viewer.has_in_own_list(self, photo: Photo) -> Bool {
+  match self {
+    :supervisor => true
+    :cleaner(id) => photo.sender() == id
+    :hotel(id) => photo.visit.hotel == id
+  }
+}
+
+pub spec fn sent_it_or_has_its_visit(state: State, cleaner: Text, saved: Photo) -> Bool {
+  saved.sender() == cleaner or state.visits.row(saved.visit_id)?.cleaner == cleaner
 }
 
 pub fn photo(state: State, viewer: Viewer, id: Str) -> Photo {
   claim succeeds
     == (state.photos.row(id) is some(saved) and match viewer {
       :supervisor => true
-      :cleaner(cleaner) => is_cleaners_own(state, cleaner, saved)
+      :cleaner(cleaner) => sent_it_or_has_its_visit(state, cleaner, saved)
       :hotel(own) => saved.visit.hotel == own and saved.status() == :accepted
     })
 
@@ -173,10 +184,10 @@ fn Viewer.sent_retake_held_by(self, state: State, flagged_id: Str, flagged: Phot
 spec fn is_entitled_to_flag(state: State, viewer: Viewer, id: Text, flagged: Photo) -> Bool {
   match viewer {
     :supervisor => true
-    :cleaner(cleaner) => is_cleaners_own(state, cleaner, flagged) or any other_id: Text {
+    :cleaner(cleaner) => sent_it_or_has_its_visit(state, cleaner, flagged) or any other_id: Text {
       state.photos.row(other_id) is some(other)
         and other.visit_id == flagged.visit_id
-        and other.visit.cleaner == cleaner
+        and other.sender() == cleaner
         and other.retake?.flagged_id == id
     }
     :hotel(_) => false

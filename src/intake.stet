@@ -3,7 +3,7 @@ import error
 import server/saved_state { Tx }
 import ./fingerprint { Fingerprint }
 import ./learning
-import ./photo { Photo }
+import ./photo { Photo, VisitSnapshot }
 import ./pose { PosedPrints }
 import ./screening { is_fresh, is_new_file, is_retry, is_true_flag, Upload, was_screened }
 import ./serials
@@ -28,7 +28,7 @@ pub fn submit(edit state: State, edit tx: Tx, upload: Upload) -> Outcome {
   // The route works the fingerprints out before the change, since other writers wait for that.
   proved require upload.poses == PosedPrints(upload.grid)
 
-  spec learned = (old state).calibration(upload.visit).threshold()
+  spec learned = (old state).calibration(upload.visit.type_key()).threshold()
   spec photo_count = (old state).photos.count_by(it => it.visit, upload.visit_id)
 
   // Whatever the answer is, it's remembered, and `State.rules` proves that it's never forgotten.
@@ -71,7 +71,7 @@ pub fn submit(edit state: State, edit tx: Tx, upload: Upload) -> Outcome {
       and identical(new.file, upload.file)
       and new.media_type == upload.media_type
       and new.visit_id == upload.visit_id
-      and new.visit == upload.visit
+      and new.visit == VisitSnapshot(upload.visit)
       and new.uploaded_at == (old tx).now
       and state.grids.row(id) == upload.grid
       and state.index.prints.row(id) == Fingerprint(upload.grid)
@@ -98,7 +98,7 @@ pub fn submit(edit state: State, edit tx: Tx, upload: Upload) -> Outcome {
     fail error.conflict("this visit has too many pictures", code: "too_many_photos")
   }
 
-  calibration = state.calibration(upload.visit)
+  calibration = state.calibration(upload.visit.type_key())
   threshold = calibration.threshold()
   retake = screening.retake_for(state, probe, threshold)
   flag = if retake is none {
@@ -109,7 +109,16 @@ pub fn submit(edit state: State, edit tx: Tx, upload: Upload) -> Outcome {
 
   id = tx.new_id()
   Upload { visit_id, visit, file, media_type, grid, poses } = upload
-  photo = Photo { visit_id, visit, uploaded_at: tx.now, file, media_type, flag, retake }
+  photo = Photo {
+    visit_id,
+    visit: VisitSnapshot(visit),
+    uploaded_at: tx.now,
+    file,
+    media_type,
+    flag,
+    retake,
+  }
+
   state.photos.insert(id, photo)
   state.grids.insert(id, grid)
   state.index.insert(id, poses.in_pose(:as_sent))

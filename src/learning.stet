@@ -2,7 +2,7 @@
 import ./calibration { JudgedPair }
 import ./photo { Finding, Flag }
 import ./pose { PosedPrints }
-import ./state { State }
+import ./state { State, TypeKey }
 
 // The index only reaches 31 bits, and honest photos are usually further apart than that. So a
 // sample comes from comparing with this many of the room type's latest photos.
@@ -11,7 +11,7 @@ const compared_photos = 1_000
 // Whether the samples are as they were, but for one that the photo `id` may give if its visit has
 // no other accepted photo.
 spec fn is_sampled_only_if_first(before: State, after: State, id: Text) -> Bool {
-  every key: (Text, Text) {
+  every key: TypeKey {
     if after.samples_of(key) != before.samples_of(key) {
       after.has_one_new_sample(before, key)
         and before.photos.row(id) is some(photo)
@@ -29,7 +29,7 @@ spec fn is_sampled_only_if_first(before: State, after: State, id: Text) -> Bool 
 pub fn learn_from_accepted(edit state: State, id: Str, poses: PosedPrints) {
   claim identical(state, State { ..old state, calibrations: state.calibrations })
   claim is_sampled_only_if_first(old state, state, id)
-  claim every key: (Text, Text) {
+  claim every key: TypeKey {
     (state.calibrations.row(key)?.verdicts else [])
       == ((old state).calibrations.row(key)?.verdicts else [])
   }
@@ -44,7 +44,7 @@ pub fn learn_from_accepted(edit state: State, id: Str, poses: PosedPrints) {
   others = same_type.reversed().limit(compared_photos).keys().filter(other => other != id)
   nearest = others.map(other => poses.distance_to(state.print(other))).min() else return
 
-  var calibration = state.calibration(photo.visit)
+  var calibration = state.calibration(photo.visit.type_key())
   calibration.add_sample(nearest)
   state.calibrations.put(photo.visit.type_key(), calibration)
 }
@@ -63,7 +63,7 @@ pub fn learn_from_verdict(edit state: State, id: Str, flag: Flag, finding: Findi
   }
 
   visit = state.photo(id).visit
-  var calibration = state.calibration(visit)
+  var calibration = state.calibration(visit.type_key())
   calibration.add_verdict(JudgedPair { distance: closest.distance, finding })
   state.calibrations.put(visit.type_key(), calibration)
 }

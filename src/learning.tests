@@ -5,7 +5,7 @@ import server/saved_state { Tx }
 import server/scenarios { Reply }
 import ./fingerprint { Fingerprint }
 import ./intake
-import ./photo { Match, Photo, Verdict }
+import ./photo { Match, Photo, Verdict, VisitSnapshot }
 import ./samples { double_room_visit, flipped, grid_with, mirrored, print_of, turned, upload_of }
 import ./scenes {
   add_cleaner, add_site, add_visit, give_verdict, hand_to, send, send_grid, Site, with_server,
@@ -235,7 +235,7 @@ test "a visit whose retake is accepted first gives no sample" with scenarios {
 fn accepted(visit_id: Str) -> Photo {
   Photo {
     visit_id,
-    visit: double_room_visit(),
+    visit: VisitSnapshot(double_room_visit()),
     uploaded_at: Moment.epoch(),
     file: attachments.fake_file(),
     media_type: "image/jpeg",
@@ -271,7 +271,7 @@ fn State.add_near_then_far(edit self, far_photo: Photo, far_count: Int) {
 
 fn State.samples_from(edit self, id: Str) -> List<Int> {
   learn_from_accepted(edit self, id, PosedPrints(grid_with(@print(id))))
-  @calibration(double_room_visit()).samples.map(sample => Int(sample))
+  @calibration(double_room_visit().type_key()).samples.map(sample => Int(sample))
 }
 
 test "a sample comes from exactly the latest 1,000 pictures, counting the new one" {
@@ -301,8 +301,11 @@ test "waiting and rejected pictures, and other room types, take up none of the 1
   far_photo = each(
     flagged("far", none),
     flagged("far", :reused),
-    Photo { ..accepted("far"), visit: Visit { ..double_room_visit(), room_type: "suite" } },
-    Photo { ..accepted("far"), visit: Visit { ..double_room_visit(), hotel: "savoy" } },
+    Photo {
+      ..accepted("far"),
+      visit: VisitSnapshot { ..accepted("far").visit, room_type: "suite" },
+    },
+    Photo { ..accepted("far"), visit: VisitSnapshot { ..accepted("far").visit, hotel: "savoy" } },
   )
 
   var state = State {}
@@ -337,7 +340,7 @@ test "duplicates teach nothing about honest photos, however they're judged and i
 ) {
   var state = State {}, tx = saved_state.fake_tx("ann", Moment.epoch())
   for seed in 0..21 { state.upload(edit tx, "{seed}", print_of(seed)) }
-  honest = state.calibration(double_room_visit())
+  honest = state.calibration(double_room_visit().type_key())
 
   var waiting = List<(Text, Duplicate)>()
   for at, duplicate in duplicates {
@@ -356,7 +359,7 @@ test "duplicates teach nothing about honest photos, however they're judged and i
     flag = photo.flag else panic("a duplicate is flagged")
     learn_from_verdict(edit state, id, flag, duplicate.finding)
 
-    now = state.calibration(double_room_visit())
+    now = state.calibration(double_room_visit().type_key())
     expect now.samples == honest.samples and now.threshold() == honest.threshold()
   }
 }

@@ -1,15 +1,15 @@
 // A picture that a cleaner has sent, and where it stands.
+import time { Date }
 import server/attachments
+import server/store
 import ./distance_index { Radius }
 import ./fingerprint { Distance }
 import ./pose { Pose }
-import ./state { Visit }
+import ./state { Round, TypeKey, Visit }
 
-// It has a copy of its visit as that was then, so that it can be indexed by the visit's fields. A
-// handover leaves the copy alone, so its cleaner is the one who sent the photo.
 pub data Photo {
   visit_id: Text,
-  visit: Visit,
+  visit: VisitSnapshot,
   uploaded_at: Moment,
   file: attachments.File,
   media_type: Text,
@@ -18,7 +18,36 @@ pub data Photo {
   serial: Serial? = none,
 } where flag is none or retake is none
 
-pub fn Photo.sender(self) -> Str { @visit.cleaner }
+// The cleaner who sent it, who may no longer have its visit.
+pub fn Photo.sender(self) -> Str {
+  claim result == @visit.sender
+
+  @visit.sender
+}
+
+// A photo's visit as it was when the photo was sent, so that the photo can be indexed by these
+// fields. It has no `cleaner`, since only the `Visit` knows who has it now.
+pub data VisitSnapshot {
+  hotel: Text,
+  room: Text,
+  room_type: Text,
+  day: Date,
+  round: Round,
+  sender: Text,
+}
+
+pub VisitSnapshot is store.Row { sender as "cleaner" }
+
+pub fn VisitSnapshot.new(visit: Visit) -> VisitSnapshot {
+  // The rules and the code both call this, so only this claim would notice a field that's mixed up.
+  claim (result.hotel, result.room, result.room_type, result.day, result.round, result.sender)
+    == (visit.hotel, visit.room, visit.room_type, visit.day, visit.round, visit.cleaner)
+
+  Visit { hotel, room, room_type, day, round, cleaner } = visit
+  VisitSnapshot { hotel, room, room_type, day, round, sender: cleaner }
+}
+
+pub fn VisitSnapshot.type_key(self) -> TypeKey { (@hotel, @room_type) }
 
 // A hotel's pictures are numbered in the order that they're accepted.
 pub type Serial = Int where 1 <= it

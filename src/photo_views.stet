@@ -29,8 +29,7 @@ pub data PhotoView is Json {
 
 // Supervisors are shown who sent a photo, and nobody else is.
 pub spec fn is_right_sender(viewer: Viewer, photo: Photo?, shown: Text?) -> Bool {
-  photo is some(sent)
-    and if viewer == :supervisor { shown == sent.visit.cleaner } else { shown is none }
+  photo is some(sent) and if viewer == :supervisor { shown == sent.sender() } else { shown is none }
 }
 
 pub fn photo_view(viewer: Viewer, id: Str, photo: Photo) -> PhotoView {

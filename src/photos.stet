@@ -89,7 +89,11 @@ fn page_of_visit(state: State, viewer: Viewer, id: Str, paging: Paging) -> Listi
   }
 
   // Whether it's refused depends on the visit, and not on its photos.
-  claim succeeds == (state.visits.row(id) is some(visit) and is_viewers_own(viewer, visit))
+  claim succeeds
+    == (state.visits.row(id) is some(visit)
+      and (viewer == :supervisor
+        or viewer == :cleaner(visit.cleaner)
+        or viewer == :hotel(visit.hotel)))
 
   _ = access.visit(state, viewer, id)
   photos = state.photos.all_with_key(it => it.visit, id)
@@ -201,33 +205,32 @@ fn list(caller: SignedIn<Text>, request: Request, wanted: Wanted) -> Listing<Pho
 // Lists the viewer's photos in order of their visits' days. A cleaner's are those that they sent.
 fn page_of_wanted(state: State, viewer: Viewer, wanted: Wanted) -> Listing<PhotoView> {
   claim every item in result.items { is_fit_to_list(state, viewer, item) }
-  claim every item in result.items {
-    state.photos.row(item.id) is some(photo) and is_viewers_own(viewer, photo.visit)
+  claim if viewer is :cleaner(cleaner) {
+    every item in result.items {
+      state.photos.row(item.id) is some(photo) and photo.sender() == cleaner
+    }
   }
 
   (audience, status) = (viewer.audience(), wanted.status.name)
   var photos = state.photos.all_by(it => it.audience).under((audience, status))
   if wanted.since is some(day) { photos = photos.from((audience, status, day)) }
   listing(photos.page(wanted.from, wanted.limit, (id, photo) => {
-    if viewer.may_see_visit(photo.visit) { view_if_seen(state, viewer, id, photo) } else { none }
+    if viewer.has_in_own_list(photo) { view_if_seen(state, viewer, id, photo) } else { none }
   }))
 }
 
 spec fn is_fit_to_list(state: State, viewer: Viewer, item: PhotoView) -> Bool {
   state.photos.row(item.id) is some(photo)
-    and (is_viewers_own(viewer, photo.visit)
-      or (viewer is :cleaner(id) and access.is_cleaners_own(state, id, photo)))
     and is_right_sender(viewer, photo, item.sender)
-    and if viewer is :hotel(_) {
-      photo.status() == :accepted
+    and match viewer {
+      :supervisor => true
+      :cleaner(cleaner) => access.sent_it_or_has_its_visit(state, cleaner, photo)
+      :hotel(own) => photo.visit.hotel == own
+        and photo.status() == :accepted
         and item.evidence is none
         and item.retake_of is none
         and item.verdict is none
     }
-}
-
-spec fn is_viewers_own(viewer: Viewer, visit: Visit) -> Bool {
-  viewer == :supervisor or viewer == :cleaner(visit.cleaner) or viewer == :hotel(visit.hotel)
 }
 
 fn view_if_seen(state: State, viewer: Viewer, id: Str, photo: Photo) -> PhotoView? {

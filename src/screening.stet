@@ -12,6 +12,8 @@ import ./photo { Flag, Match, Photo, Retake }
 import ./pose { Pose, PosedPrints, posing_changes_no_distance }
 import ./state { State, Visit }
 
+// `visit` is as it is now. Whoever sent the upload may be a former cleaner, who is retrying a
+// photo.
 pub data Upload {
   visit_id: Text,
   visit: Visit,
@@ -97,7 +99,7 @@ pub spec fn was_screened(before: State, after: State, id: Text) -> Bool {
   Photo { visit_id, visit, file, flag, retake, .. } = after.photos.row(id) else return false
   grid = after.grids.row(id) else return false
   probe = Probe { visit_id, sha256: file.sha256, poses: PosedPrints(grid) }
-  threshold = before.calibration(visit).threshold()
+  threshold = before.calibration(visit.type_key()).threshold()
 
   if after.index.prints.row(id) != probe.poses.in_pose(:as_sent) { return false }
   if is_retry(before, probe) { return false }

@@ -5,7 +5,7 @@ import server/store
 import ./calibration { Calibration }
 import ./distance_index { DistanceIndex }
 import ./fingerprint { Distance, Fingerprint, Grid }
-import ./photo { Photo }
+import ./photo { Photo, VisitSnapshot }
 import ./screening { was_screened }
 
 // Cleaners and hotels have role 0. An admin is a supervisor who also manages other supervisors,
@@ -28,10 +28,13 @@ pub data Room { room_type: Name }
 pub type Round = Int where 1 <= it
 
 // One cleaning of one room. It keeps the type that the room had when it was scheduled, and only its
-// cleaner can change.
+// cleaner can change. That's whoever has the visit now, and not always the sender of its photos.
 pub data Visit { hotel: Text, room: Text, room_type: Text, day: Date, round: Round, cleaner: Text }
 
-pub fn Visit.type_key(self) -> (Text, Text) { (@hotel, @room_type) }
+// A hotel's id and the name of one of its room types.
+pub type TypeKey = (Text, Text)
+
+pub fn Visit.type_key(self) -> TypeKey { (@hotel, @room_type) }
 
 pub type Slot = (Text, Text, Date, Int, Text)
 
@@ -71,7 +74,7 @@ pub PhotoIndexes is store.Indexes<Text, Photo> {
 
     (visit, status) = (photo.visit, photo.status())
     @audience.add((supervisors, status.name, visit.day))
-    @audience.add((visit.cleaner, status.name, visit.day))
+    @audience.add((photo.sender(), status.name, visit.day))
     if status != :accepted { return }
 
     // A hotel could time how long its list takes to skip the photos that it may not see.
@@ -108,8 +111,8 @@ pub State is store.Tables
 
 pub const database = saved_state.Database<State>.new()
 
-pub fn State.calibration(self, visit: Visit) -> Calibration {
-  @calibrations.get(visit.type_key()) else Calibration {}
+pub fn State.calibration(self, key: TypeKey) -> Calibration {
+  @calibrations.get(key) else Calibration {}
 }
 
 // These are for an id that came from the State itself.
@@ -201,18 +204,18 @@ spec fn State.has_distinct_visits(self) -> Bool {
 
 pub proof fn new_state_has_distinct_visits() { claim State {}.has_distinct_visits() }
 
-pub spec fn State.samples_of(self, type_key: (Text, Text)) -> [Distance] {
+pub spec fn State.samples_of(self, type_key: TypeKey) -> [Distance] {
   @calibrations.row(type_key)?.samples else []
 }
 
 // Whether the room type has one more sample than before, which may have pushed out its oldest.
-pub spec fn State.has_one_new_sample(self, before: State, type_key: (Text, Text)) -> Bool {
+pub spec fn State.has_one_new_sample(self, before: State, type_key: TypeKey) -> Bool {
   new = @samples_of(type_key).last() else return false
   @samples_of(type_key) == (before.samples_of(type_key) + [new]).last_items(200)
 }
 
 // Whether a visit to a room of this type has an accepted photo, and had none before.
-spec fn State.has_newly_accepted_visit(self, before: State, type_key: (Text, Text)) -> Bool {
+spec fn State.has_newly_accepted_visit(self, before: State, type_key: TypeKey) -> Bool {
   any id: Text {
     @photos.row(id) is some(photo)
       and photo.status() == :accepted
@@ -226,7 +229,7 @@ spec fn State.has_newly_accepted_visit(self, before: State, type_key: (Text, Tex
 }
 
 pub spec fn State.samples_only_new_visits_since(self, before: State) -> Bool {
-  every key: (Text, Text) {
+  every key: TypeKey {
     @samples_of(key) == before.samples_of(key)
       or (@has_one_new_sample(before, key) and @has_newly_accepted_visit(before, key))
   }
@@ -270,7 +273,10 @@ pub State is saved_state.Stored {
     proved require kept_only_handed_over
 
     sent_by_cleaner = photos.all_changes(before.photos, (_, was, now) => match (was, now) {
-      (none, some(new)) => visits.get(new.visit_id) == new.visit and new.visit.cleaner == tx.user_id
+      (none, some(new)) => visits.get(new.visit_id) is some(visit)
+        and visit.cleaner == tx.user_id
+        and new.visit == VisitSnapshot(visit)
+        and new.sender() == tx.user_id
       else => true
     })
 

@@ -9,7 +9,7 @@ fn flagged(distance: u8 = 3) -> Photo {
   matches = [Match { photo_id: "earlier", distance, is_same_file: false }]
   Photo {
     visit_id: "visit",
-    visit: double_room_visit(),
+    visit: VisitSnapshot(double_room_visit()),
     uploaded_at: Moment.epoch(),
     file: attachments.fake_file(),
     media_type: "image/jpeg",
@@ -95,7 +95,7 @@ test "all that changes in a visit is its cleaner" {
 test "only a visit's cleaner sends its pictures" {
   expect is_allowed("ann", state => state.add("new", flagged()))
   expect not is_allowed("sue", state => state.add("new", flagged()))
-  bobs = Photo { ..flagged(), visit: Visit { ..double_room_visit(), cleaner: "bob" } }
+  bobs = Photo { ..flagged(), visit: VisitSnapshot { ..flagged().visit, sender: "bob" } }
   expect not is_allowed("bob", state => state.add("new", bobs))
   expect not is_allowed("ann", state => state.add("new", Photo { ..flagged(), visit_id: "other" }))
 }
