@@ -2,7 +2,7 @@
 // hotel gets, byte for byte.
 import server/scenarios { Reply }
 import server/two_worlds { Worlds }
-import ./samples { flipped, print_of }
+import ./fixtures { flipped, print_of }
 import ./scenes { add_site, add_visit, give_verdict, send, Site, with_server }
 
 // Asks for the hotel's lists a row at a time, so that a cursor would give a hidden row away.

@@ -1,5 +1,5 @@
 import server/scenarios
-import ./samples { print_of }
+import ./fixtures { print_of }
 import ./scenes {
   add_account, add_hotel, add_site, add_visit, give_verdict, refusal, send, start_with_admin,
   try_log_in, try_password, try_reset, try_set_disabled, with_server,

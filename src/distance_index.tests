@@ -1,5 +1,5 @@
+import ./fixtures { flipped, grid_with, posed, print_of, symmetric }
 import ./pose { Pose }
-import ./samples { flipped, grid_with, posed, print_of, symmetric }
 
 // This compares a bit at a time, and shares nothing with `distance`.
 fn differing_bits(a: Fingerprint, b: Fingerprint) -> Int {

@@ -1,5 +1,5 @@
 import random
-import ./samples { flipped, grid_with, print_of }
+import ./fixtures { flipped, grid_with, print_of }
 
 // A wall with ten pieces of furniture, seen from `shift` cells to the left. Grays are 20 to 120.
 fn room(layout: u64, shift: Int = 0) -> Grid {

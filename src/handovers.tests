@@ -1,7 +1,7 @@
 // Handing a visit to another cleaner.
 import tasks
 import server/scenarios { kill, Reply, start }
-import ./samples { flipped, print_of }
+import ./fixtures { flipped, print_of }
 import ./scenes {
   add_account, add_cleaner, add_site, add_visit, give_verdict, hand_to, jpeg, listed, refusal, send,
   Site, try_hand_over, try_schedule, with_server,

@@ -1,10 +1,10 @@
 import server/saved_state { Tx }
 import ./calibration { Calibration, JudgedPair }
 import ./fingerprint { Grid }
+import ./fixtures { double_room_visit, flipped, grid_with, posed, print_of, symmetric, upload_of }
 import ./photo { Verdict }
 import ./pose { Pose }
 import ./photo_views { evidence_view }
-import ./samples { double_room_visit, flipped, grid_with, posed, print_of, symmetric, upload_of }
 
 fn State.add(edit self, edit tx: Tx, upload: Upload) -> Text {
   :added(id) = submit(edit self, edit tx, upload) else panic("the file is new to its visit")

@@ -4,9 +4,9 @@ import server/attachments
 import server/saved_state { Tx }
 import server/scenarios { Reply }
 import ./fingerprint { Fingerprint }
+import ./fixtures { double_room_visit, flipped, grid_with, mirrored, print_of, turned, upload_of }
 import ./intake
 import ./photo { Match, Photo, Verdict, VisitSnapshot }
-import ./samples { double_room_visit, flipped, grid_with, mirrored, print_of, turned, upload_of }
 import ./scenes {
   add_cleaner, add_site, add_visit, give_verdict, hand_to, send, send_grid, Site, with_server,
 }

@@ -4,7 +4,7 @@ import tasks
 import server/access_test { Customer }
 import server/request_search
 import server/scenarios
-import ./samples { print_of }
+import ./fixtures { print_of }
 import ./scenes { add_site, add_visit, give_verdict, jpeg, log_in, send, with_server }
 
 test "whatever fails, an acknowledged picture is kept, and its retry isn't flagged" with scenarios {

@@ -4,7 +4,7 @@ import codec
 import json { Json }
 import server/scenarios { TestClient }
 import ./fingerprint { Fingerprint, Grid, grid_from_hex }
-import ./samples { flipped, grid_with, posed, print_of, symmetric }
+import ./fixtures { flipped, grid_with, posed, print_of, symmetric }
 import ./scenes {
   add_cleaner, add_site, add_visit, Found, hand_to, items_of, jpeg, send_grid, Site, with_server,
 }

@@ -1,5 +1,5 @@
 import server/scenarios { kill, start }
-import ./samples { print_of }
+import ./fixtures { print_of }
 import ./scenes {
   add_site, add_visit, is_time_since, jpeg, listed, refusal, send, try_schedule, with_grid,
   with_server,

@@ -1,4 +1,4 @@
-import ./samples { flipped, grid_with, posed, print_of, symmetric }
+import ./fixtures { flipped, grid_with, posed, print_of, symmetric }
 
 expect Pose.all.size == pose_count
 expect Pose.all.map(pose => (pose.is_mirrored, pose.degrees)).is_sorted()

@@ -2,7 +2,7 @@
 import codec
 import tasks
 import server/scenarios
-import ./samples { flipped, grid_with, mirrored, print_of, turned }
+import ./fixtures { flipped, grid_with, mirrored, print_of, turned }
 import ./scenes {
   add_site, add_visit, found, give_verdict, jpeg, matches_of, send, send_grid, with_server,
 }

@@ -1,7 +1,7 @@
 // Another shot of a room that its visit already has a picture of.
 import tasks
 import server/scenarios
-import ./samples { flipped, print_of }
+import ./fixtures { flipped, print_of }
 import ./scenes {
   add_cleaner, add_site, add_visit, found, give_verdict, items_of, jpeg, matches_of, refusal, send,
   trace_of, with_server, without_senders,

@@ -1,7 +1,7 @@
 import codec
 import tasks
 import server/scenarios
-import ./samples { flipped, grid_with, print_of }
+import ./fixtures { flipped, grid_with, print_of }
 import ./scenes {
   add_account, add_cleaner, add_site, add_visit, give_verdict, is_time_since, jpeg, log_in, send,
   senders_in, Site, with_server, without_senders,
@@ -176,7 +176,7 @@ test "of two opposite verdicts at once, one stands for good" with scenarios {
   })
 }
 
-test "only a flagged picture takes a verdict" with scenarios {
+test "a picture that never had to wait takes no verdict" with scenarios {
   with_server(() => {
     site = add_site("astor")
     fresh = send(site, add_visit(site, 1), "a", print_of(1))

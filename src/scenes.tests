@@ -3,8 +3,8 @@ import codec
 import json { Json }
 import server/scenarios { Reply, TestClient, anonymous, as_user }
 import ./fingerprint { Fingerprint, Grid }
+import ./fixtures { grid_with }
 import ./main
-import ./samples { grid_with }
 
 pub fn with_server(scene: fn()) {
   scenarios.run(main.main, settings: ["ADMIN_NAME=boss", "ADMIN_PASSWORD=boss password"], scene)

@@ -1,6 +1,6 @@
 import tasks
 import server/scenarios
-import ./samples { flipped, print_of }
+import ./fixtures { flipped, print_of }
 import ./scenes { add_site, add_visit, give_verdict, send, with_server }
 
 test "another visit's picture is flagged up to the threshold, and accepted past it" with scenarios {

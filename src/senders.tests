@@ -1,6 +1,6 @@
 // Who is shown a picture's sender.
 import server/scenarios { Reply }
-import ./samples { print_of }
+import ./fixtures { print_of }
 import ./scenes {
   add_cleaner, add_site, add_visit, give_verdict, hand_to, listed, send, senders_in, Site,
   with_server,

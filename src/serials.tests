@@ -1,6 +1,6 @@
 import tasks
 import server/scenarios { Reply, TestClient }
-import ./samples { flipped, print_of }
+import ./fixtures { flipped, print_of }
 import ./scenes {
   add_site, add_visit, give_verdict, listed, refusal, send, Site, try_schedule, with_server,
 }

@@ -2,8 +2,8 @@
 // would notice if a rule were weakened or removed.
 import server/attachments
 import ./calibration { JudgedPair }
+import ./fixtures { double_room_visit, grid_with, print_of }
 import ./photo { Flag, Match, Retake, Serial, Verdict }
-import ./samples { double_room_visit, grid_with, print_of }
 
 fn flagged(distance: u8 = 3) -> Photo {
   matches = [Match { photo_id: "earlier", distance, is_same_file: false }]

@@ -1,7 +1,7 @@
 import codec
 import tasks
 import server/scenarios { anonymous, Reply }
-import ./samples { flipped, grid_with, mirrored, print_of }
+import ./fixtures { flipped, grid_with, mirrored, print_of }
 import ./scenes {
   add_cleaner, add_site, add_visit, Found, found, give_verdict, items_of, jpeg, send, send_grid,
   Site, trace_of, with_server,

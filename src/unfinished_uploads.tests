@@ -1,7 +1,7 @@
 // Cleaners who start uploads, and never finish them.
 import codec
 import server/scenarios
-import ./samples { grid_with, print_of }
+import ./fixtures { grid_with, print_of }
 import ./scenes { add_cleaner, add_site, add_visit, hand_to, jpeg, send, Site, with_server }
 
 // Starts 52 uploads that add up to 1 GiB, and sends 2,000 bytes of each.

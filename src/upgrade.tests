@@ -1,8 +1,8 @@
 // Opens data that earlier releases wrote.
 import server/saved_state
 import server/scenarios { Reply }
+import ./fixtures { flipped, grid_with, print_of, turned }
 import ./main
-import ./samples { flipped, grid_with, print_of, turned }
 import ./scenes {
   add_account, add_cleaner, add_visit, found, give_verdict, hand_to, items_of, jpeg, listed, log_in,
   matches_of, refusal, send, send_grid, Site, start_with_admin, trace_of, try_reset,
@@ -16,7 +16,7 @@ import ./state { database }
 // "b", 3 bits from it, which was answered as a retry. She sent "c", 2 bits from "a", for round 2,
 // and "z" for round 3. Then "c" was cleared. Last, she sent "w", 1 bit from "z", for round 5, and
 // that's still waiting.
-const old_data: [(Str, [u8])] = embed "../test/old_data/"
+const data_before_retakes: [(Str, [u8])] = embed "../test/data_before_retakes/"
 
 // In rounds 1 to 3, Ann sent "a" with `print_of(1)`, "b" with its grid mirrored, which was
 // accepted, and "c", 2 bits from "a", which is waiting.
@@ -70,7 +70,7 @@ fn expect_numbered(site: Site, contents: [Str]) {
 }
 
 test "old pictures are numbered in order of upload, and later ones follow them" with scenarios {
-  with_data(old_data, () => {
+  with_data(data_before_retakes, () => {
     site = start_site()
     expect_numbered(site, ["a", "c", "z"])
 
@@ -85,7 +85,7 @@ test "old pictures are numbered in order of upload, and later ones follow them" 
 
 test "an old look-alike keeps its answer, and is flagged for another visit" with scenarios {
   print = each(flipped(print_of(1), 3), print_of(2))  // the true grid, or a forged one
-  with_data(old_data, () => {
+  with_data(data_before_retakes, () => {
     site = start_site()
     a = site.desk.get("/hotels/{site.hotel}/photos").text_at("items.0.id")
     again = send(site, add_visit(site, 1), "b", print)
@@ -108,7 +108,7 @@ test "an old look-alike keeps its answer, and is flagged for another visit" with
 test "whatever fails while old pictures are numbered, the next start finishes the job"
     with scenarios {
   set_time_limit(5m)
-  with_data(old_data, () => {
+  with_data(data_before_retakes, () => {
     _ = simulate(() => scenarios.run_command("number"))
     expect_numbered(start_site(), ["a", "c", "z"])
   })
@@ -150,7 +150,7 @@ test "a visit from before handovers can be handed over" with scenarios {
 }
 
 test "an old look-alike is a retry for both cleaners after a handover" with scenarios {
-  with_data(old_data, () => {
+  with_data(data_before_retakes, () => {
     ann = start_site()
     (bob, visit) = (add_cleaner(ann, "bob"), add_visit(ann, 1))
     [a] = listed(ann.cleaner, "/visits/{visit}/photos") else panic("only one was kept")
