@@ -1,9 +1,9 @@
 // Each test plays a scene twice, with a secret and without it, and compares every reply that a
 // hotel gets, byte for byte.
-import server/scenarios { Reply }
+import server/scenarios
 import server/two_worlds { Worlds }
 import ./fixtures { flipped, print_of }
-import ./scenes { add_site, add_visit, give_verdict, send, Site, with_server }
+import ./scenes { add_site, add_visit, give_verdict, pages_of, send, Site, with_server }
 
 // Asks for the hotel's lists a row at a time, so that a cursor would give a hidden row away.
 fn page_through(edit worlds: Worlds, site: Site, visit: Str) {
@@ -18,11 +18,7 @@ fn page_through(edit worlds: Worlds, site: Site, visit: Str) {
     "/visits?limit=1",
     "/hotels?limit=1",
   ] {
-    var page = site.desk.get(list)
-    while page.json_at("next") != "null" {
-      page = site.desk.get("{list}&from={page.text_at("next")}")
-    }
-
+    _ = pages_of(site.desk, list)
     worlds.also_get([list])
   }
 }

@@ -35,11 +35,11 @@ test "a hotel's account names a real hotel" with scenarios {
 test "a disabled account is shut out until it's enabled" with scenarios {
   with_server(() => {
     boss = scenes.log_in("boss")
-    path = "/accounts/{add_account(boss, "ann", "cleaner").text_at("id")}/disabled"
+    id = add_account(boss, "ann", "cleaner").text_at("id")
     ann = scenes.log_in("ann")
-    expect boss.put(path, `{"disabled":true}`).status() == 204
+    expect try_set_disabled(boss, id, true).status() == 204
     expect ann.get("/hotels").status() == 401 and try_log_in("ann").status() == 403
-    expect boss.put(path, `{"disabled":false}`).status() == 204
+    expect try_set_disabled(boss, id, false).status() == 204
     expect try_log_in("ann").status() == 200
   })
 }
@@ -72,13 +72,9 @@ test "a supervisor resets a cleaner's forgotten password, but not an admin's" wi
     sue = scenes.log_in("sue")
     (ann, boss) =
       (add_account(sue, "ann", "cleaner").text_at("id"), try_log_in("boss").text_at("id"))
-    reset = `{"password":"a fresh start"}`
-    expect sue.put("/accounts/{boss}/password", reset).status() == 403
-    expect sue.put("/accounts/{ann}/password", reset).status() == 204
-    expect scenarios.anonymous()
-        .post("/login", `{"name":"ann","password":"a fresh start"}`)
-        .status()
-      == 200
+    expect try_reset(sue, boss, "a fresh start").status() == 403
+    expect try_reset(sue, ann, "a fresh start").status() == 204
+    expect try_password("ann", "a fresh start").status() == 200
   })
 }
 

@@ -4,7 +4,7 @@ import server/scenarios { kill, Reply, start }
 import ./fixtures { flipped, print_of }
 import ./scenes {
   add_account, add_cleaner, add_site, add_visit, give_verdict, hand_to, jpeg, listed, refusal, send,
-  Site, try_hand_over, try_schedule, with_server,
+  Site, try_hand_over, try_schedule, try_set_disabled, with_server,
 }
 
 // Ann has the visit, which is for Astor's room 101 on 2027-03-01, round 1.
@@ -21,7 +21,7 @@ fn with_crew(scene: fn(Crew)) {
 fn visits_of(site: Site) -> List<Text> { listed(site.cleaner, "/visits") }
 
 fn disable(site: Site) {
-  expect site.boss.put("/accounts/{site.cleaner_id}/disabled", `{"disabled":true}`).status() == 204
+  expect try_set_disabled(site.boss, site.cleaner_id, true).status() == 204
 }
 
 test "a visit moves to its new cleaner, for everyone and for good" with scenarios {

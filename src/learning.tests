@@ -1,18 +1,15 @@
-import json { Json }
 import random
 import server/attachments
 import server/saved_state { Tx }
-import server/scenarios { Reply }
+import server/scenarios
 import ./fingerprint { Fingerprint }
 import ./fixtures { double_room_visit, flipped, grid_with, mirrored, print_of, turned, upload_of }
 import ./intake
 import ./photo { Match, Photo, Verdict, VisitSnapshot }
 import ./scenes {
-  add_cleaner, add_site, add_visit, give_verdict, hand_to, send, send_grid, Site, with_server,
+  add_cleaner, add_site, add_visit, give_verdict, hand_to, learned, learned_by_type, send,
+  send_grid, Site, with_server,
 }
-import ./state { Visit }
-
-fn learned(site: Site) -> Reply { site.boss.get("/hotels/{site.hotel}/thresholds") }
 
 test "the same distance is usual where rooms look alike, and flagged where they don't"
     with scenarios {
@@ -30,9 +27,9 @@ test "the same distance is usual where rooms look alike, and flagged where they 
 
     scenarios.kill()
     scenarios.start([])
-    expect learned(alike).int_at("items.0.typical_distance") == 18
-    expect learned(alike).int_at("items.0.threshold") == 12
-    expect learned(varied).int_at("items.0.threshold") == 31
+    expect learned(alike).typical_distance == 18
+    expect learned(alike).threshold == 12
+    expect learned(varied).threshold == 31
 
     expect send(alike, add_visit(alike, 22), "a", flipped(print_of(0), 5)).text_at("status")
       == "accepted"
@@ -53,9 +50,9 @@ test "a sample is the distance in the closest pose" with scenarios {
       expect sent.text_at("status") == "accepted"
     }
 
-    expect learned(site).int_at("items.0.samples") == 20
-    expect learned(site).int_at("items.0.typical_distance") == 18
-    expect learned(site).int_at("items.0.threshold") == 12
+    expect learned(site).samples == 20
+    expect learned(site).typical_distance == 18
+    expect learned(site).threshold == 12
   })
 }
 
@@ -70,7 +67,7 @@ test "a cleared picture's sample is in the closest pose too, so a turned duplica
 
     grid = turned(grid_with(flipped(print_of(1), bits)), 90)
     _ = give_verdict(site.boss, send_grid(site, add_visit(site, 3), "b", grid), "separate")
-    expect learned(site).int_at("items.0.samples") == samples
+    expect learned(site).samples == samples
   })
 }
 
@@ -82,12 +79,12 @@ test "each of a hotel's room types learns alone, and only from separate, accepte
     reused = send(site, add_visit(site, 2), "a", print_of(1))
     separate = send(site, add_visit(site, 3), "b", flipped(print_of(2), 10))
     _ = give_verdict(site.boss, reused, "reused")
-    expect learned(site).int_at("items.0.samples") == 0
+    expect learned(site).samples == 0
 
     for _ in 0..2 { _ = give_verdict(site.boss, separate, "separate") }
     _ = site.boss.put("/hotels/{site.hotel}/rooms/101", `{"room_type":"suite"}`)
     _ = send(site, add_visit(site, 4), "c", print_of(4))
-    expect learned(site).int_at("items.size") == 1 and learned(site).int_at("items.0.samples") == 1
+    expect learned_by_type(site).size == 1 and learned(site).samples == 1
   })
 }
 
@@ -99,7 +96,7 @@ test "a verdict decides whether the next such picture is flagged, and leaves old
     _ = send(site, add_visit(site, 1), "a", print_of(1))
     flagged = send(site, add_visit(site, 2), "b", flipped(print_of(1), 16))
     for _ in 0..2 { _ = give_verdict(site.boss, flagged, finding) }
-    expect learned(site).int_at("items.0.verdicts") == 1
+    expect learned(site).verdicts == 1
 
     next = send(site, add_visit(site, 3), "c", flipped(print_of(1), bits, first: 100))
     expect next.text_at("status") == status
@@ -113,7 +110,7 @@ test "a verdict on the very same file doesn't move the threshold" with scenarios
     _ = send(site, add_visit(site, 1), "a", print_of(1))
     flagged = send(site, add_visit(site, 2), "a", flipped(print_of(1), 100))
     expect give_verdict(site.boss, flagged, "reused").status() == 200
-    expect learned(site).int_at("items.size") == 0
+    expect learned_by_type(site).is_empty()
   })
 }
 
@@ -125,7 +122,7 @@ test "clearing pictures that were sent again for a corrected visit doesn't lower
       _ = send(site, add_visit(site, round), "{round}", print_of(round))
     }
 
-    expect learned(site).int_at("items.0.threshold") == 31
+    expect learned(site).threshold == 31
 
     corrected = add_visit(site, 22)
     for round in 1..=3 {
@@ -133,7 +130,7 @@ test "clearing pictures that were sent again for a corrected visit doesn't lower
       expect give_verdict(site.boss, again, "separate").text_at("status") == "accepted"
     }
 
-    expect learned(site).int_at("items.0.threshold") == 31
+    expect learned(site).threshold == 31
     recompressed = send(site, add_visit(site, 23), "copy", flipped(print_of(10), 5))
     expect recompressed.text_at("status") == "under_review"
   })
@@ -155,23 +152,22 @@ test "pictures that each just escape a flag can't take the threshold below 8, bu
     for round in 1..=100 {
       print = stepped(print, threshold + 1, edit rng)
       expect send(site, add_visit(site, round), "{round}", print).text_at("status") == "accepted"
-      if round > 1 { threshold = learned(site).int_at("items.0.threshold") }
+      if round > 1 { threshold = learned(site).threshold }
     }
 
-    expect learned(site).int_at("items.0.baseline") == 8 and threshold == 8
+    expect learned(site).baseline == 8 and threshold == 8
 
     recompressed = send(site, add_visit(site, 101), "copy", stepped(print, 8, edit rng))
     expect recompressed.text_at("status") == "under_review"
     _ = give_verdict(site.boss, recompressed, "separate")
-    expect learned(site).int_at("items.0.baseline") == 8
-    expect learned(site).int_at("items.0.threshold") == 7
+    expect learned(site).baseline == 8
+    expect learned(site).threshold == 7
   })
 }
 
-data Learned is Json { samples: Int, verdicts: Int, threshold: Int }
-
-fn learned_of_doubles(site: Site) -> Learned {
-  json.decode<Learned>(learned(site).json_at("items.0"))
+fn expect_learned(site: Site, samples: Int, verdicts: Int, threshold: Int) {
+  now = learned(site)
+  expect (now.samples, now.verdicts, now.threshold) == (samples, verdicts, threshold)
 }
 
 test "one visit's 20 pictures don't lower the threshold, but 20 visits' do" with scenarios {
@@ -187,7 +183,7 @@ test "one visit's 20 pictures don't lower the threshold, but 20 visits' do" with
       expect sent.text_at("status") == "accepted"
     }
 
-    expect learned_of_doubles(ann) == Learned { samples: visit_count, verdicts: 0, threshold }
+    expect_learned(ann, samples: visit_count, verdicts: 0, threshold: threshold)
     closer = send(ann, add_visit(ann, 2), "closer", flipped(print_of(1), 12))
     expect closer.text_at("status") == if visit_count == 1 { "under_review" } else { "accepted" }
     copied = send(bob, add_visit(bob, 3), "copy", flipped(print_of(1), 9, first: 100))
@@ -203,21 +199,21 @@ test "only a visit's first picture to be accepted gives a sample, though every v
     (first, second, third) = (add_visit(bob, 1), add_visit(ann, 2), add_visit(ann, 3))
     _ = send(bob, first, "p", print_of(1))
     a = send(ann, second, "a", flipped(print_of(1), 10))
-    expect a.text_at("status") == "under_review" and learned(ann).int_at("items.size") == 0
+    expect a.text_at("status") == "under_review" and learned_by_type(ann).is_empty()
     expect send(ann, second, "b", print_of(2)).text_at("status") == "accepted"
-    expect learned_of_doubles(ann).samples == 1
+    expect learned(ann).samples == 1
     _ = give_verdict(ann.boss, a, "separate")
-    expect learned_of_doubles(ann) == Learned { samples: 1, verdicts: 1, threshold: 15 }
+    expect_learned(ann, samples: 1, verdicts: 1, threshold: 15)
 
     c = send(ann, third, "c", flipped(print_of(1), 12, first: 100))
     _ = give_verdict(ann.boss, c, "separate")
-    expect learned_of_doubles(ann) == Learned { samples: 2, verdicts: 2, threshold: 14 }
+    expect_learned(ann, samples: 2, verdicts: 2, threshold: 14)
 
     scenarios.start([])
     hand_to(bob, third)
     expect send(bob, third, "d", print_of(3)).text_at("status") == "accepted"
     expect send(bob, first, "e", print_of(4)).text_at("status") == "accepted"
-    expect learned_of_doubles(ann).samples == 2
+    expect learned(ann).samples == 2
   })
 }
 
@@ -228,7 +224,7 @@ test "a visit whose retake is accepted first gives no sample" with scenarios {
     flagged = send(site, add_visit(site, 2), "a", flipped(print_of(1), 10))
     retake = send(site, add_visit(site, 2), "b", flipped(print_of(1), 12))
     for photo in [retake, flagged] { _ = give_verdict(site.boss, photo, "separate") }
-    expect learned_of_doubles(site) == Learned { samples: 0, verdicts: 1, threshold: 15 }
+    expect_learned(site, samples: 0, verdicts: 1, threshold: 15)
   })
 }
 

@@ -5,7 +5,7 @@ import server/access_test { Customer }
 import server/request_search
 import server/scenarios
 import ./fixtures { print_of }
-import ./scenes { add_site, add_visit, give_verdict, jpeg, log_in, send, with_server }
+import ./scenes { add_site, add_visit, give_verdict, jpeg, learned, log_in, send, with_server }
 
 test "whatever fails, an acknowledged picture is kept, and its retry isn't flagged" with scenarios {
   set_time_limit(5m)
@@ -58,7 +58,7 @@ test "whatever fails, an acknowledged verdict is kept, and is learned from once"
     }
 
     expect give_verdict(site.boss, flagged, "reused").status() == 200
-    expect site.boss.get("/hotels/{site.hotel}/thresholds").int_at("items.0.verdicts") == 1
+    expect learned(site).verdicts == 1
   })
 }
 

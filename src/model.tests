@@ -6,7 +6,8 @@ import server/scenarios { TestClient }
 import ./fingerprint { Fingerprint, Grid, grid_from_hex }
 import ./fixtures { flipped, grid_with, posed, print_of, symmetric }
 import ./scenes {
-  add_cleaner, add_site, add_visit, Found, hand_to, items_of, jpeg, send_grid, Site, with_server,
+  add_cleaner, add_site, add_visit, Found, hand_to, ids_on, items_of, jpeg, learned_by_type,
+  pages_of, send_grid, Site, with_server,
 }
 
 // There are few of each, so that they often repeat, but enough files for some to be retakes. Even
@@ -98,15 +99,9 @@ fn Sending.similar_among(self, pictures: [Picture], radius: Int) -> List<Found> 
     .map(it => @compared_with(it))
 }
 
-fn threshold_at(site: Site) -> Int {
-  learned = site.boss.get("/hotels/{site.hotel}/thresholds")
-  if learned.int_at("items.size") == 0 { 16 } else { learned.int_at("items.0.threshold") }
-}
+fn threshold_at(site: Site) -> Int { learned_by_type(site).first()?.threshold else 16 }
 
-fn samples_at(site: Site) -> Int {
-  learned = site.boss.get("/hotels/{site.hotel}/thresholds")
-  if learned.int_at("items.size") == 0 { 0 } else { learned.int_at("items.0.samples") }
-}
+fn samples_at(site: Site) -> Int { learned_by_type(site).first()?.samples else 0 }
 
 fn Model.gives_sample(self, picture: Picture) -> Bool {
   sent = picture.sent
@@ -219,13 +214,7 @@ fn Model.fetch_new(edit self) {
 }
 
 fn listed_in_pages(client: TestClient, list: Str) -> List<Text> {
-  var ids = List<Text>(), cursor = ""
-  loop {
-    page = client.get("{list}&limit=2&from={cursor}")
-    for at in 0..page.int_at("items.size") { ids.push(page.text_at("items.{at}.id")) }
-    if page.json_at("next") == "null" { return ids }
-    cursor = page.text_at("next")
-  }
+  pages_of(client, "{list}&limit=2", from: "").flat_map(ids_on)
 }
 
 fn Model.check_lists(self) {
@@ -299,16 +288,10 @@ fn Model.check_picture(self, picture: Picture) {
 }
 
 fn Model.check_trace(self, traced: Picture, radius: Int) {
-  var listed = List<Found>(), cursor = ""
-  loop {
-    page = @sites[0].boss.get("/photos/{traced.id}/similar?within={radius}&limit=2&from={cursor}")
-    listed.append(items_of(page))
-    if page.json_at("next") == "null" { break }
-    cursor = page.text_at("next")
-  }
-
+  path = "/photos/{traced.id}/similar?within={radius}&limit=2"
+  pages = pages_of(@sites[0].boss, path, from: "")
   others = @pictures.filter(it => it.sent.visit != traced.sent.visit)
-  expect listed == traced.sent.similar_among(others, radius)
+  expect pages.flat_map(items_of) == traced.sent.similar_among(others, radius)
 }
 
 // A reply, or a part of one. It's about a picture if its `id` or `photo` is that picture's.

@@ -4,7 +4,7 @@ import tasks
 import server/scenarios
 import ./fixtures { flipped, grid_with, mirrored, print_of, turned }
 import ./scenes {
-  add_site, add_visit, found, give_verdict, jpeg, matches_of, send, send_grid, with_server,
+  add_site, add_visit, found, give_verdict, jpeg, learned, matches_of, send, send_grid, with_server,
 }
 
 test "a mirrored or turned copy waits, and its evidence says how it was posed" with scenarios {
@@ -39,8 +39,7 @@ test "the threshold applies to the closest pose, and a verdict teaches that dist
     expect send_grid(site, add_visit(site, 3), "c", past_threshold).text_at("status") == "accepted"
 
     _ = give_verdict(site.boss, b, "reused")
-    learned = site.boss.get("/hotels/{site.hotel}/thresholds")
-    expect learned.int_at("items.0.samples") == 1 and learned.int_at("items.0.threshold") == 18
+    expect learned(site).samples == 1 and learned(site).threshold == 18
   })
 }
 

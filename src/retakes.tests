@@ -3,8 +3,8 @@ import tasks
 import server/scenarios
 import ./fixtures { flipped, print_of }
 import ./scenes {
-  add_cleaner, add_site, add_visit, found, give_verdict, items_of, jpeg, matches_of, refusal, send,
-  trace_of, with_server, without_senders,
+  add_cleaner, add_site, add_visit, found, give_verdict, items_of, jpeg, learned, matches_of,
+  refusal, send, trace_of, with_server, without_senders,
 }
 
 test "a waiting picture's retake is kept, and takes a verdict of its own" with scenarios {
@@ -29,9 +29,8 @@ test "a waiting picture's retake is kept, and takes a verdict of its own" with s
     expect site.desk.get(d.text_at("picture")).bytes() == jpeg("d")
     expect site.desk.get(c.text_at("picture")).status() == 404
 
-    learned = site.boss.get("/hotels/{site.hotel}/thresholds")
-    expect learned.int_at("items.0.samples") == 0 and learned.int_at("items.0.verdicts") == 1
-    expect learned.int_at("items.0.threshold") == 16
+    expect learned(site).samples == 0 and learned(site).verdicts == 1
+    expect learned(site).threshold == 16
   })
 }
 
@@ -58,7 +57,7 @@ test "an accepted picture's retake is kept and accepted, and gives no sample" wi
     }
 
     expect give_verdict(site.boss, b, "reused").text_at("error") == "not_flagged"
-    expect site.boss.get("/hotels/{site.hotel}/thresholds").int_at("items.0.samples") == 1
+    expect learned(site).samples == 1
   })
 }
 

@@ -3,8 +3,8 @@ import tasks
 import server/scenarios
 import ./fixtures { flipped, grid_with, print_of }
 import ./scenes {
-  add_account, add_cleaner, add_site, add_visit, give_verdict, is_time_since, jpeg, log_in, send,
-  senders_in, Site, with_server, without_senders,
+  add_account, add_cleaner, add_site, add_visit, give_verdict, is_time_since, jpeg, learned, log_in,
+  send, senders_in, Site, with_server, without_senders,
 }
 
 test "a cleaner sees the evidence, including another cleaner's picture but not their name"
@@ -159,7 +159,7 @@ test "a note takes up to 4,000 bytes, and repeating a finding leaves the first v
     scenarios.wait(1h)
     expect give_verdict(ann.boss, a, "reused", "Another note").status() == 200
     expect sue.get(path).body == evidence.body
-    expect ann.boss.get("/hotels/{ann.hotel}/thresholds").int_at("items.0.verdicts") == 1
+    expect learned(ann).verdicts == 1
   })
 }
 

@@ -87,10 +87,39 @@ pub fn hand_to(site: Site, visit: Str) {
   expect try_hand_over(site.boss, visit, site.cleaner_id).status() == 200
 }
 
-// Returns the ids on a list's first page.
-pub fn listed(client: TestClient, path: Str) -> List<Text> {
-  page = client.get(path)
+pub fn ids_on(page: Reply) -> List<Text> {
   List.filled_by(page.int_at("items.size"), at => page.text_at("items.{at}.id"))
+}
+
+// Returns the ids on a list's first page.
+pub fn listed(client: TestClient, path: Str) -> List<Text> { ids_on(client.get(path)) }
+
+// Follows `next` to the list's end, starting at any cursor that's given. `path` already has a
+// query.
+pub fn pages_of(client: TestClient, path: Str, from: Text? = none) -> List<Reply> {
+  page = client.get(if from is some(cursor) { "{path}&from={cursor}" } else { path })
+  if page.json_at("next") == "null" { return [page] }
+  [page] + pages_of(client, path, page.text_at("next"))
+}
+
+// What has been learned about one room type.
+pub data Learned is Json {
+  threshold: Int,
+  baseline: Int,
+  typical_distance: Int?,
+  samples: Int,
+  verdicts: Int,
+}
+
+// A room type is listed once there's something to learn from.
+pub fn learned_by_type(site: Site) -> List<Learned> {
+  json.decode<List<Learned>>(site.boss.get("/hotels/{site.hotel}/thresholds").json_at("items"))
+}
+
+// This is for a hotel that has learned about just one room type.
+pub fn learned(site: Site) -> Learned {
+  [only] = learned_by_type(site) else panic("one room type is listed")
+  only
 }
 
 // A file that starts as a JPEG does.

@@ -1,7 +1,7 @@
 import tasks
 import server/scenarios
 import ./fixtures { flipped, print_of }
-import ./scenes { add_site, add_visit, give_verdict, send, with_server }
+import ./scenes { add_site, add_visit, give_verdict, learned, send, with_server }
 
 test "another visit's picture is flagged up to the threshold, and accepted past it" with scenarios {
   (bits, status) = each((0, "under_review"), (16, "under_review"), (17, "accepted"))
@@ -88,7 +88,7 @@ test "a retake that's sent again is a retry, even after the threshold falls" wit
     _ = send(site, add_visit(site, 3), "elsewhere", print_of(2))
     cleared = send(site, add_visit(site, 4), "cleared", flipped(print_of(2), 16))
     _ = give_verdict(site.boss, cleared, "separate")
-    expect site.boss.get("/hotels/{site.hotel}/thresholds").int_at("items.0.threshold") == 15
+    expect learned(site).threshold == 15
 
     scenarios.power_loss()
     scenarios.start([])

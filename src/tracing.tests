@@ -3,8 +3,8 @@ import tasks
 import server/scenarios { anonymous, Reply }
 import ./fixtures { flipped, grid_with, mirrored, print_of }
 import ./scenes {
-  add_cleaner, add_site, add_visit, Found, found, give_verdict, items_of, jpeg, send, send_grid,
-  Site, trace_of, with_server,
+  add_cleaner, add_site, add_visit, Found, found, give_verdict, items_of, jpeg, pages_of, send,
+  send_grid, Site, trace_of, with_server,
 }
 
 test "a trace lists the same file and then the closest, from every hotel and status"
@@ -105,13 +105,8 @@ fn add_original(site: Site) -> Reply {
 
 // Returns the items on the pages that follow `first`.
 fn items_after(site: Site, traced: Reply, first: Reply) -> List<Found> {
-  var items = List<Found>(), page = copy first
-  while page.json_at("next") != "null" {
-    page = trace_of(site.boss, traced, "limit=5&from={page.text_at("next")}")
-    items.append(items_of(page))
-  }
-
-  items
+  path = "/photos/{traced.text_at("id")}/similar?limit=5"
+  pages_of(site.boss, path, from: first.text_at("next")).flat_map(items_of)
 }
 
 test "a closer picture that arrives between pages repeats and skips no other" with scenarios {

@@ -4,8 +4,8 @@ import server/scenarios { Reply }
 import ./fixtures { flipped, grid_with, print_of, turned }
 import ./main
 import ./scenes {
-  add_account, add_cleaner, add_visit, found, give_verdict, hand_to, items_of, jpeg, listed, log_in,
-  matches_of, refusal, send, send_grid, Site, start_with_admin, trace_of, try_reset,
+  add_account, add_cleaner, add_visit, found, give_verdict, hand_to, items_of, jpeg, learned,
+  listed, log_in, matches_of, refusal, send, send_grid, Site, start_with_admin, trace_of, try_reset,
   try_set_disabled,
 }
 import ./senders { expect_senders }
@@ -55,7 +55,7 @@ fn start_site() -> Site {
   boss = log_in("chief")
   hotel = boss.get("/hotels").text_at("items.0.id")
   cleaner_id = listed(boss, "/accounts")[1]  // She was added just after the first admin.
-  _ = boss.put("/accounts/{cleaner_id}/password", `{"password":"ann password"}`)
+  _ = try_reset(boss, cleaner_id, "ann password")
   _ = add_account(boss, "desk", "hotel", hotel)
   Site { boss, desk: log_in("desk"), cleaner: log_in("ann"), hotel, cleaner_id }
 }
@@ -123,7 +123,7 @@ test "pictures from before poses are found in every pose, and none is reopened" 
     }) else panic("there are three")
 
     expect b.text_at("status") == "accepted" and b.int_at("serial") == 2
-    expect site.boss.get("/hotels/{site.hotel}/thresholds").int_at("items.0.samples") == 1
+    expect learned(site).samples == 1
     expect matches_of(site, c) == [found(a, 2, false, 0)]
     evidence = site.cleaner.get(c.text_at("evidence"))
     expect evidence.int_at("match_count") == 1
@@ -185,7 +185,7 @@ test "saved samples stay, and a saved visit with an accepted picture gives no mo
       expect send(ann, visit, "new {at}", print_of(at)).text_at("status") == "accepted"
     }
 
-    expect ann.boss.get("/hotels/{ann.hotel}/thresholds").int_at("items.0.samples") == 2
+    expect learned(ann).samples == 2
   })
 }
 

@@ -1,5 +1,5 @@
 import server/scenarios
-import ./scenes { add_account, add_site, try_schedule, with_server }
+import ./scenes { add_account, add_site, try_schedule, try_set_disabled, with_server }
 
 test "scheduling a visit twice makes one, unless it's another round" with scenarios {
   with_server(() => {
@@ -17,7 +17,7 @@ test "a visit needs a real day, a real room and a working cleaner" with scenario
     expect try_schedule(site, "2027-02-30").status() == 400
     expect try_schedule(site, "2027-03-01", room: "999").text_at("error") == "unknown_room"
 
-    _ = site.boss.put("/accounts/{site.cleaner_id}/disabled", `{"disabled":true}`)
+    _ = try_set_disabled(site.boss, site.cleaner_id, true)
     expect try_schedule(site, "2027-03-01").text_at("error") == "unknown_cleaner"
     site.cleaner_id = add_account(site.boss, "sue", "supervisor").text_at("id")
     expect try_schedule(site, "2027-03-01").text_at("error") == "unknown_cleaner"
