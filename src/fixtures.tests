@@ -1,12 +1,16 @@
-// Fingerprints at chosen distances from each other, and grids and uploads that have them.
+// Fingerprints at chosen distances from each other, grids that have them, and the uploads and
+// photos for tests that work on a State, with no server.
 import math { pi }
 import random
 import time { Date }
 import server/attachments
+import server/saved_state { Tx }
 import ./fingerprint { Fingerprint, Grid }
+import ./intake
+import ./photo { Finding, Flag, Match, Photo, Serial, Verdict, VisitSnapshot }
 import ./pose { PosedPrints }
 import ./screening { Upload }
-import ./state { Visit }
+import ./state { State, Visit }
 
 // Different seeds give unrelated fingerprints.
 pub fn print_of(seed: Int) -> Fingerprint {
@@ -74,7 +78,6 @@ pub fn double_room_visit() -> Visit {
   Visit { hotel: "astor", room: "101", room_type: "double", day, round: 1, cleaner: "ann" }
 }
 
-// This is for a test that works on a State, with no server.
 pub fn upload_of(visit_id: Str, content: Str, print: Fingerprint) -> Upload {
   grid = grid_with(print)
   Upload {
@@ -85,4 +88,44 @@ pub fn upload_of(visit_id: Str, content: Str, print: Fingerprint) -> Upload {
     grid,
     poses: PosedPrints(grid),
   }
+}
+
+// Submits a file that's new to its visit, and returns its photo's id.
+pub fn submit_new(edit state: State, edit tx: Tx, upload: Upload) -> ignorable Text {
+  :added(id) = intake.submit(edit state, edit tx, upload) else panic("the file is new to its visit")
+  id
+}
+
+pub fn accepted(visit_id: Str = "visit", serial: Serial? = none) -> Photo {
+  Photo {
+    visit_id,
+    visit: VisitSnapshot(double_room_visit()),
+    uploaded_at: Moment.epoch(),
+    file: attachments.fake_file(),
+    media_type: "image/jpeg",
+    flag: none,
+    serial,
+  }
+}
+
+pub fn flagged(visit_id: Str = "visit", distance: u8 = 3) -> Photo {
+  matches = [Match { photo_id: "earlier", distance, is_same_file: false }]
+  flag = Flag { threshold: 16, typical_distance: none, matches, match_count: 1 }
+  Photo { ..accepted(visit_id), flag }
+}
+
+pub fn judged(photo: Photo, finding: Finding, by: Str = "sue") -> Photo {
+  photo.with_verdict(Verdict { finding, note: "", supervisor: by, given_at: Moment.epoch() })
+}
+
+// Saves a photo with its grid and fingerprint, but doesn't screen it, number it or learn from it.
+pub fn insert_photo(
+  edit state: State,
+  id: Str,
+  take photo: Photo,
+  print: Fingerprint = print_of(1),
+) {
+  state.photos.insert(id, photo)
+  state.grids.insert(id, grid_with(print))
+  state.index.insert(id, print)
 }

@@ -1,27 +1,23 @@
-import server/saved_state { Tx }
+import server/saved_state
 import ./calibration { Calibration, JudgedPair }
 import ./fingerprint { Grid }
-import ./fixtures { double_room_visit, flipped, grid_with, posed, print_of, symmetric, upload_of }
-import ./photo { Verdict }
+import ./fixtures {
+  double_room_visit, flipped, grid_with, judged, posed, print_of, submit_new, symmetric, upload_of,
+}
 import ./pose { Pose }
 import ./photo_views { evidence_view }
-
-fn State.add(edit self, edit tx: Tx, upload: Upload) -> Text {
-  :added(id) = submit(edit self, edit tx, upload) else panic("the file is new to its visit")
-  id
-}
 
 test "a look-alike that an earlier release answered keeps its answer, and counts as sent" {
   print = each(flipped(print_of(1), 3), print_of(2))
   var state = State {}, tx = saved_state.fake_tx("ann", Moment.epoch())
-  first = state.add(edit tx, upload_of("visit", "first", print_of(1)))
+  first = submit_new(edit state, edit tx, upload_of("visit", "first", print_of(1)))
   smaller = upload_of("visit", "smaller", print)
   state.look_alikes.insert(("visit", smaller.file.sha256), first)
   expect submit(edit state, edit tx, smaller) == :retry(first)
 
   // It isn't a retake of another visit's picture, however close it is.
-  _ = state.add(edit tx, upload_of("other", "close", print))
-  reused = state.add(edit tx, upload_of("other", "smaller", print))
+  submit_new(edit state, edit tx, upload_of("other", "close", print))
+  reused = submit_new(edit state, edit tx, upload_of("other", "smaller", print))
   flag = state.photo(reused).flag else panic("it's flagged")
   [found] = evidence_view(state, :supervisor, reused, flag).matches else panic("there's one match")
   expect found.photo == first and found.same_file and found.as_retry
@@ -34,22 +30,21 @@ test "a retake may be 8 bits away, however low the threshold is" {
   expect low.threshold() == 4
   state.calibrations.put(double_room_visit().type_key(), low)
 
-  _ = state.add(edit tx, upload_of("visit", "first", print_of(1)))
-  second = state.add(edit tx, upload_of("visit", "second", flipped(print_of(1), bits)))
+  submit_new(edit state, edit tx, upload_of("visit", "first", print_of(1)))
+  second = submit_new(edit state, edit tx, upload_of("visit", "second", flipped(print_of(1), bits)))
   expect (state.photo(second).retake is not none) == is_retake
 }
 
 test "of two pictures that are equally close, the earlier decides whether a file is a retake" {
   rejected_at = each(0, 1)
   var state = State {}, tx = saved_state.fake_tx("ann", Moment.epoch())
-  _ = state.add(edit tx, upload_of("other", "original", print_of(1)))
+  submit_new(edit state, edit tx, upload_of("other", "original", print_of(1)))
   ids = List.filled_by(2, at => {
-    state.add(edit tx, upload_of("visit", "{at}", flipped(print_of(1), 2 * at)))
+    submit_new(edit state, edit tx, upload_of("visit", "{at}", flipped(print_of(1), 2 * at)))
   })
 
-  verdict = Verdict { finding: :reused, note: "", supervisor: "sue", given_at: Moment.epoch() }
-  state.photos.put(ids[rejected_at], state.photo(ids[rejected_at]).with_verdict(verdict))
-  id = state.add(edit tx, upload_of("visit", "between", flipped(print_of(1), 1)))
+  state.photos.put(ids[rejected_at], judged(state.photo(ids[rejected_at]), :reused))
+  id = submit_new(edit state, edit tx, upload_of("visit", "between", flipped(print_of(1), 1)))
   between = state.photo(id)
   expect between.status() == :under_review
   expect between.retake?.original_id == if rejected_at == 0 { none } else { some(copy ids[0]) }
@@ -75,11 +70,11 @@ test "posing an upload changes neither its status, what it's a retake of, nor it
   last: Shot,
 ) {
   var state = State {}, tx = saved_state.fake_tx("ann", Moment.epoch())
-  for at, shot in earlier { _ = state.add(edit tx, shot.upload("{at}")) }
+  for at, shot in earlier { submit_new(edit state, edit tx, shot.upload("{at}")) }
 
   outcomes = Pose.all.map(pose => {
     var after = copy state
-    id = after.add(edit tx, Shot { ..last, pose }.upload("last"))
+    id = submit_new(edit after, edit tx, Shot { ..last, pose }.upload("last"))
     photo = after.photo(id)
     matches = (photo.flag?.matches else []).map(found => (copy found.photo_id, found.distance))
     (photo.status(), photo.retake, photo.flag?.match_count, matches)

@@ -1,11 +1,12 @@
 import random
-import server/attachments
-import server/saved_state { Tx }
+import server/saved_state
 import server/scenarios
 import ./fingerprint { Fingerprint }
-import ./fixtures { double_room_visit, flipped, grid_with, mirrored, print_of, turned, upload_of }
-import ./intake
-import ./photo { Match, Photo, Verdict, VisitSnapshot }
+import ./fixtures {
+  accepted, double_room_visit, flagged, flipped, grid_with, insert_photo, judged, mirrored,
+  print_of, submit_new, turned, upload_of,
+}
+import ./photo { Photo, VisitSnapshot }
 import ./scenes {
   add_cleaner, add_site, add_visit, give_verdict, hand_to, learned, learned_by_type, send,
   send_grid, Site, with_server,
@@ -228,41 +229,18 @@ test "a visit whose retake is accepted first gives no sample" with scenarios {
   })
 }
 
-fn accepted(visit_id: Str) -> Photo {
-  Photo {
-    visit_id,
-    visit: VisitSnapshot(double_room_visit()),
-    uploaded_at: Moment.epoch(),
-    file: attachments.fake_file(),
-    media_type: "image/jpeg",
-    flag: none,
-  }
-}
-
-fn verdict_of(finding: Finding) -> Verdict {
-  Verdict { finding, note: "", supervisor: "sue", given_at: Moment.epoch() }
-}
-
-fn flagged(visit_id: Str, finding: Finding?) -> Photo {
-  matches = [Match { photo_id: "earlier", distance: 3, is_same_file: false }]
-  verdict = finding.map(found => verdict_of(found))
-  flag = Flag { threshold: 16, typical_distance: none, matches, match_count: 1, verdict }
-  Photo { ..accepted(visit_id), flag }
-}
-
 // Like the server's ids, these are in order of time.
-fn State.add(edit self, take photo: Photo, print: Fingerprint) -> ignorable Text {
+fn State.insert_latest(edit self, take photo: Photo, print: Fingerprint) -> ignorable Text {
   id = @photos.size().zero_pad(5)
-  @photos.insert(id, photo)
-  @index.insert(id, print)
+  insert_photo(edit self, id, photo, print)
   id
 }
 
 // Adds photos that are 10, 20 and 30 bits from `print_of(0)`, in that order, and then some far
 // ones.
 fn State.add_near_then_far(edit self, far_photo: Photo, far_count: Int) {
-  for bits in [10, 20, 30] { @add(accepted("near"), flipped(print_of(0), bits)) }
-  for seed in 1..=far_count { @add(far_photo, print_of(seed)) }
+  for bits in [10, 20, 30] { @insert_latest(accepted("near"), flipped(print_of(0), bits)) }
+  for seed in 1..=far_count { @insert_latest(far_photo, print_of(seed)) }
 }
 
 fn State.samples_from(edit self, id: Str) -> List<Int> {
@@ -272,31 +250,31 @@ fn State.samples_from(edit self, id: Str) -> List<Int> {
 
 test "a sample comes from exactly the latest 1,000 pictures, counting the new one" {
   (far_count, nearest) = each((996, 10), (997, 20), (998, 30))
-  far_photo = each(accepted("far"), flagged("far", :separate))
+  far_photo = each(accepted("far"), judged(flagged("far"), :separate))
   var state = State {}
   state.add_near_then_far(far_photo, far_count)
-  id = state.add(accepted("new"), print_of(0))
+  id = state.insert_latest(accepted("new"), print_of(0))
   expect state.samples_from(id) == [nearest]
 }
 
 test "a visit's accepted picture keeps its next from giving a sample, and no other kind does" {
   (earlier, gives_sample) = each(
     (accepted("new"), false),
-    (flagged("new", :separate), false),
-    (flagged("new", none), true),
-    (flagged("new", :reused), true),
+    (judged(flagged("new"), :separate), false),
+    (flagged("new"), true),
+    (judged(flagged("new"), :reused), true),
   )
 
   var state = State {}
   state.add_near_then_far(earlier, 1)
-  id = state.add(accepted("new"), print_of(0))
+  id = state.insert_latest(accepted("new"), print_of(0))
   expect state.samples_from(id) == if gives_sample { [10] } else { [] }
 }
 
 test "waiting and rejected pictures, and other room types, take up none of the 1,000" {
   far_photo = each(
-    flagged("far", none),
-    flagged("far", :reused),
+    flagged("far"),
+    judged(flagged("far"), :reused),
     Photo {
       ..accepted("far"),
       visit: VisitSnapshot { ..accepted("far").visit, room_type: "suite" },
@@ -306,15 +284,15 @@ test "waiting and rejected pictures, and other room types, take up none of the 1
 
   var state = State {}
   state.add_near_then_far(far_photo, 1_000)
-  state.add(far_photo, print_of(0))
-  id = state.add(accepted("new"), print_of(0))
+  state.insert_latest(far_photo, print_of(0))
+  id = state.insert_latest(accepted("new"), print_of(0))
   expect state.samples_from(id) == [10]
 }
 
 test "a picture that's cleared long after its upload is compared with the latest 1,000" {
   (far_count, nearest) = each((997, 10), (998, 20))
   var state = State {}
-  id = state.add(flagged("old", :separate), print_of(0))
+  id = state.insert_latest(judged(flagged("old"), :separate), print_of(0))
   state.add_near_then_far(accepted("far"), far_count)
   expect state.samples_from(id) == [nearest]
 }
@@ -325,17 +303,14 @@ type FewBits = Int where 0 <= it <= 4
 type Likeness = same_file(grid_error: u8) | other_file(FewBits)
 data Duplicate { original: Original, likeness: Likeness, finding: Finding, judged_in_turn: u8 }
 
-fn State.upload(edit self, edit tx: Tx, content: Str, print: Fingerprint) -> ignorable Text {
-  upload = upload_of("visit {@photos.size()}", content, print)
-  :added(id) = intake.submit(edit self, edit tx, upload) else panic("each visit is new")
-  id
-}
-
 test "duplicates teach nothing about honest photos, however they're judged and in whatever order" (
   duplicates: [Duplicate; 8],
 ) {
   var state = State {}, tx = saved_state.fake_tx("ann", Moment.epoch())
-  for seed in 0..21 { state.upload(edit tx, "{seed}", print_of(seed)) }
+  for seed in 0..21 {
+    submit_new(edit state, edit tx, upload_of("visit {seed}", "{seed}", print_of(seed)))
+  }
+
   honest = state.calibration(double_room_visit().type_key())
 
   var waiting = List<(Text, Duplicate)>()
@@ -345,13 +320,14 @@ test "duplicates teach nothing about honest photos, however they're judged and i
       :other_file(few) => ("duplicate {at}", Int(few))
     }
 
-    id = state.upload(edit tx, content, flipped(print_of(duplicate.original), bits))
+    print = flipped(print_of(duplicate.original), bits)
+    id = submit_new(edit state, edit tx, upload_of("visit {21 + at}", content, print))
     waiting.push((id, duplicate))
   }
 
   for (id, duplicate) in waiting.sorted_by(it => it.1.judged_in_turn) {
     photo = state.photo(id)
-    state.photos.put(id, photo.with_verdict(verdict_of(duplicate.finding)))
+    state.photos.put(id, judged(photo, duplicate.finding))
     flag = photo.flag else panic("a duplicate is flagged")
     learn_from_verdict(edit state, id, flag, duplicate.finding)
 

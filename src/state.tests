@@ -1,40 +1,17 @@
 // These tests break each rule in `State.rules` on purpose. The routes never do, so nothing else
 // would notice if a rule were weakened or removed.
-import server/attachments
 import ./calibration { JudgedPair }
-import ./fixtures { double_room_visit, grid_with, print_of }
-import ./photo { Flag, Match, Retake, Serial, Verdict }
-
-fn flagged(distance: u8 = 3) -> Photo {
-  matches = [Match { photo_id: "earlier", distance, is_same_file: false }]
-  Photo {
-    visit_id: "visit",
-    visit: VisitSnapshot(double_room_visit()),
-    uploaded_at: Moment.epoch(),
-    file: attachments.fake_file(),
-    media_type: "image/jpeg",
-    flag: Flag { threshold: 16, typical_distance: none, matches, match_count: 1 },
-  }
+import ./fixtures {
+  accepted, double_room_visit, flagged, grid_with, insert_photo, judged, print_of,
 }
+import ./photo { Retake, Serial }
 
 fn waiting_retake(original_id: Str = "waiting") -> Photo {
   Photo { ..flagged(), flag: none, retake: Retake { original_id, flagged_id: "waiting" } }
 }
 
-fn rejection(supervisor: Str) -> Verdict {
-  Verdict { finding: :reused, note: "", supervisor, given_at: Moment.epoch() }
-}
-
-fn State.add(edit self, id: Str, take photo: Photo) {
-  @photos.insert(id, photo)
-  @grids.insert(id, grid_with(print_of(1)))
-  @index.insert(id, print_of(1))
-}
-
-fn accepted(serial: Serial?) -> Photo { Photo { ..flagged(), flag: none, serial } }
-
 fn State.add_numbered(edit self, id: Str, serial: Serial) {
-  @add(id, accepted(serial))
+  insert_photo(edit self, id, accepted(serial: serial))
   @serials.put(("astor", serial), id)
 }
 
@@ -42,9 +19,9 @@ fn State.add_numbered(edit self, id: Str, serial: Serial) {
 fn is_allowed(user_id: Str, make_edit: fn(edit State)) -> Bool {
   var before = State {}
   before.visits.insert("visit", double_room_visit())
-  before.add("waiting", flagged())
-  before.add("judged", flagged().with_verdict(rejection("sam")))
-  before.add("retake", waiting_retake())
+  insert_photo(edit before, "waiting", flagged())
+  insert_photo(edit before, "judged", judged(flagged(), :reused, by: "sam"))
+  insert_photo(edit before, "retake", waiting_retake())
   before.add_numbered("first", 1)
   before.look_alikes.insert(("visit", "smaller"), "waiting")
 
@@ -93,11 +70,14 @@ test "all that changes in a visit is its cleaner" {
 }
 
 test "only a visit's cleaner sends its pictures" {
-  expect is_allowed("ann", state => state.add("new", flagged()))
-  expect not is_allowed("sue", state => state.add("new", flagged()))
+  expect is_allowed("ann", state => insert_photo(edit state, "new", flagged()))
+  expect not is_allowed("sue", state => insert_photo(edit state, "new", flagged()))
   bobs = Photo { ..flagged(), visit: VisitSnapshot { ..flagged().visit, sender: "bob" } }
-  expect not is_allowed("bob", state => state.add("new", bobs))
-  expect not is_allowed("ann", state => state.add("new", Photo { ..flagged(), visit_id: "other" }))
+  expect not is_allowed("bob", state => insert_photo(edit state, "new", bobs))
+  expect not is_allowed("ann", state => insert_photo(edit state, "new", Photo {
+    ..flagged(),
+    visit_id: "other",
+  }))
 }
 
 test "a photo has a grid and a fingerprint" {
@@ -126,35 +106,35 @@ test "no look-alike is added, changed or removed" {
 }
 
 test "all that changes in a photo, besides its serial, is one verdict, by a supervisor" {
-  expect may_put("sue", "waiting", flagged().with_verdict(rejection("sue")))
-  expect not may_put("ann", "waiting", flagged().with_verdict(rejection("ann")))
-  expect not may_put("sue", "waiting", flagged().with_verdict(rejection("sam")))
-  expect not may_put("sue", "waiting", flagged(distance: 0).with_verdict(rejection("sue")))
-  expect not may_put("sue", "judged", flagged().with_verdict(rejection("sue")))
-  expect not is_allowed("ann", state => state.add("new", flagged().with_verdict(rejection("sue"))))
+  expect may_put("sue", "waiting", judged(flagged(), :reused))
+  expect not may_put("ann", "waiting", judged(flagged(), :reused, by: "ann"))
+  expect not may_put("sue", "waiting", judged(flagged(), :reused, by: "sam"))
+  expect not may_put("sue", "waiting", judged(flagged(distance: 0), :reused))
+  expect not may_put("sue", "judged", judged(flagged(), :reused))
+  expect not is_allowed("ann", state => insert_photo(edit state, "new", judged(flagged(), :reused)))
 }
 
 test "the same goes for a retake" {
-  rejected = waiting_retake().with_verdict(rejection("sue"))
+  rejected = judged(waiting_retake(), :reused)
   expect may_put("sue", "retake", rejected)
-  expect not may_put("ann", "retake", waiting_retake().with_verdict(rejection("ann")))
-  expect not may_put("sue", "retake", waiting_retake("judged").with_verdict(rejection("sue")))
-  expect not is_allowed("ann", state => state.add("new", rejected))
+  expect not may_put("ann", "retake", judged(waiting_retake(), :reused, by: "ann"))
+  expect not may_put("sue", "retake", judged(waiting_retake("judged"), :reused))
+  expect not is_allowed("ann", state => insert_photo(edit state, "new", rejected))
 }
 
 test "a photo gets a serial just when it's accepted, for good" {
   expect is_allowed("ann", state => state.add_numbered("new", 2))
-  expect not is_allowed("ann", state => state.add("new", accepted(none)))
-  expect not is_allowed("ann", state => state.add("new", accepted(1)))
-  expect not may_put("sue", "first", accepted(none))
+  expect not is_allowed("ann", state => insert_photo(edit state, "new", accepted()))
+  expect not is_allowed("ann", state => insert_photo(edit state, "new", accepted(serial: 1)))
+  expect not may_put("sue", "first", accepted())
 
-  cleared = flagged().with_verdict(Verdict { ..rejection("sue"), finding: :separate })
+  cleared = judged(flagged(), :separate)
   expect not may_put("sue", "waiting", cleared)
   (id, photo, may) = each(
     ("waiting", cleared, true),
     ("waiting", flagged(), false),
-    ("waiting", flagged().with_verdict(rejection("sue")), false),
-    ("first", accepted(1), false),
+    ("waiting", judged(flagged(), :reused), false),
+    ("first", accepted(serial: 1), false),
   )
 
   expect may == is_allowed("sue", state => {
@@ -185,9 +165,9 @@ test "only a supervisor changes a room type's verdicts" {
 
 test "a hotel's index has none of the photos that are hidden from it" {
   var state = State {}
-  state.add("waiting", flagged())
-  state.add("rejected", flagged().with_verdict(rejection("sue")))
-  state.add("accepted", Photo { ..flagged(), flag: none })
+  insert_photo(edit state, "waiting", flagged())
+  insert_photo(edit state, "rejected", judged(flagged(), :reused))
+  insert_photo(edit state, "accepted", accepted())
   expect state.photos.all_by(it => it.audience).under("astor").keys() == ["accepted"]
   expect state.photos.all_by(it => it.audience).under("ann").count() == 3
 }
