@@ -3,6 +3,7 @@
 import error
 import server/http { SignedIn }
 import server/saved_state { Tx }
+import ./answers
 import ./photo { Flag, Photo }
 import ./screening { Upload }
 import ./state { Hotel, State, supervisor_role, supervisors, Visit }
@@ -111,7 +112,7 @@ pub fn check_upload(state: State, tx: Tx, upload: Upload) {
   }
 
   if upload.visit.cleaner == tx.user_id { return }
-  first_id = error.found(screening.earlier_answer(state, upload.probe()))
+  first_id = error.found(answers.for_visit(state, upload.visit_id, upload.file.sha256))
   if state.photo(first_id).sender() != tx.user_id { fail error.not_found() }
 }
 

@@ -1,11 +1,12 @@
 // What becomes of an upload.
 import error
 import server/saved_state { Tx }
+import ./answers
 import ./fingerprint { Fingerprint }
 import ./learning
 import ./photo { Photo, VisitSnapshot }
 import ./pose { PosedPrints }
-import ./screening { is_fresh, is_new_file, is_retry, is_true_flag, Upload, was_screened }
+import ./screening { is_fresh, is_retry, is_true_flag, Upload, was_screened }
 import ./serials
 import ./state { State }
 
@@ -56,7 +57,7 @@ pub fn submit(edit state: State, edit tx: Tx, upload: Upload) -> Outcome {
       and state.photos.row(id) is some(new)
       and new.status() != :under_review {
     new.status() == :accepted
-      and is_new_file(old state, upload.probe())
+      and (old state).is_new_file(upload.file.sha256)
       and (new.retake is not none or is_fresh(old state, upload.probe(), 4))
   }
 
@@ -91,13 +92,13 @@ pub fn submit(edit state: State, edit tx: Tx, upload: Upload) -> Outcome {
 
   claim state.samples_only_new_visits_since(old state)
 
-  probe = upload.probe()
-  if screening.earlier_answer(state, probe) is some(id) { return :retry(id) }
+  if answers.for_visit(state, upload.visit_id, upload.file.sha256) is some(id) { return :retry(id) }
 
   if state.photos.count_by(it => it.visit, upload.visit_id) >= max_photos_per_visit {
     fail error.conflict("this visit has too many pictures", code: "too_many_photos")
   }
 
+  probe = upload.probe()
   calibration = state.calibration(upload.visit.type_key())
   threshold = calibration.threshold()
   retake = screening.retake_for(state, probe, threshold)

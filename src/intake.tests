@@ -7,12 +7,12 @@ import ./fixtures {
 import ./pose { Pose }
 import ./photo_views { evidence_view }
 
-test "a look-alike that an earlier release answered keeps its answer, and counts as sent" {
+test "a file with a legacy answer keeps it, and counts as sent" {
   print = each(flipped(print_of(1), 3), print_of(2))
   var state = State {}, tx = saved_state.fake_tx("ann", Moment.epoch())
   first = submit_new(edit state, edit tx, upload_of("visit", "first", print_of(1)))
   smaller = upload_of("visit", "smaller", print)
-  state.look_alikes.insert(("visit", smaller.file.sha256), first)
+  state.legacy_answers.insert(("visit", smaller.file.sha256), first)
   expect submit(edit state, edit tx, smaller) == :retry(first)
 
   // It isn't a retake of another visit's picture, however close it is.

@@ -1,5 +1,6 @@
 // Finds the saved photos that look like a picture, and measures how close each is. Screening and
 // tracing both search this way.
+import ./answers
 import ./distance_index { Radius }
 import ./photo { Match, Photo }
 import ./pose { PosedPrints }
@@ -33,7 +34,7 @@ pub fn search(state: State, probe: Probe, radius: Radius, scope: Scope) -> List<
 
   // The grid is the sender's word, so a file that's been seen before counts whatever its grid is.
   var candidates = state.index.similar(probe.poses, radius)
-  candidates.add_all(answers_to_file(state, probe))
+  candidates.add_all(answers.for_any_visit(state, probe.sha256))
 
   var matches = List<Match>()
   for id in candidates {
@@ -56,41 +57,15 @@ pub fn search(state: State, probe: Probe, radius: Radius, scope: Scope) -> List<
   matches
 }
 
-// Returns the photos that the probe's file has been answered with, for any visit.
-pub fn answers_to_file(state: State, probe: Probe) -> Set<Text> {
-  claim every id: Text { result.has(id) == is_same_file(state, probe, id) }
-
-  sha256 = probe.sha256
-  var ids = Set.of(state.photos.all_with_key(it => it.sha256, sha256).keys())
-  for row in state.look_alikes.all_with_key(it => it.sha256, sha256) {
-    invariant every id: Text {
-      if ids.has(id) { is_same_file(state, probe, id) }
-    }
-
-    invariant every id: Text {
-      if is_same_file(state, probe, id) and state.photos.row(id) is some(earlier) {
-        ids.has(id) or _rest.rows_left().get((earlier.visit_id, sha256)) == id
-      }
-    }
-
-    ((visit_id, _), id) = (row.key(), row.value())
-    if state.photo(id).visit_id != visit_id { panic("a look-alike stands for its visit's photo") }
-    ids.add(id)
-  }
-
-  ids
-}
-
 pub fn compare(state: State, probe: Probe, id: Str) -> Match {
   claim result.photo_id == id and is_true_comparison(state, probe, result)
 
-  (earlier, print, sha256) = (state.photo(id), state.print(id), probe.sha256)
+  print = state.print(id)
   Match {
     photo_id: id,
     distance: probe.poses.distance_to(print),
     pose: probe.poses.closest_pose(print),
-    is_same_file: earlier.file.sha256 == sha256
-      or state.look_alikes.get((earlier.visit_id, sha256)) == id,
+    is_same_file: answers.is_same_file(state, probe.sha256, id),
   }
 }
 
@@ -108,28 +83,23 @@ spec fn is_sought(state: State, probe: Probe, radius: Int, scope: Scope, id: Tex
 }
 
 pub spec fn resembles(state: State, probe: Probe, radius: Int, id: Text) -> Bool {
-  is_same_file(state, probe, id) or state.index.is_similar(id, probe.poses, radius)
+  state.is_same_file(probe.sha256, id) or state.index.is_similar(id, probe.poses, radius)
 }
 
 // Whether the match gives its photo's true distance and pose, and says if it's the same file.
 pub spec fn is_true_comparison(state: State, probe: Probe, found: Match) -> Bool {
-  found.is_same_file == is_same_file(state, probe, found.photo_id)
+  found.is_same_file == state.is_same_file(probe.sha256, found.photo_id)
     and found.distance == distance_to(state, probe, found.photo_id)
     and state.index.prints.row(found.photo_id) is some(print)
     and found.pose == probe.poses.closest_pose(print)
 }
 
 pub spec fn is_closer(state: State, probe: Probe, id: Text, other: Text) -> Bool {
-  if is_same_file(state, probe, id) != is_same_file(state, probe, other) {
-    return is_same_file(state, probe, id)
+  if state.is_same_file(probe.sha256, id) != state.is_same_file(probe.sha256, other) {
+    return state.is_same_file(probe.sha256, id)
   }
 
   distance_to(state, probe, id) < distance_to(state, probe, other)
-}
-
-// Whether the probe's file is the photo `id`, or was answered as its look-alike.
-pub spec fn is_same_file(state: State, probe: Probe, id: Text) -> Bool {
-  state.photos.row(id) is some(earlier) and state.has_answered(earlier.visit_id, probe.sha256, id)
 }
 
 pub spec fn distance_to(state: State, probe: Probe, id: Text) -> Int {

@@ -19,11 +19,7 @@ pub data Photo {
 } where flag is none or retake is none
 
 // The cleaner who sent it, who may no longer have its visit.
-pub fn Photo.sender(self) -> Str {
-  claim result == @visit.sender
-
-  @visit.sender
-}
+pub fn Photo.sender(self) -> Str { @visit.sender }
 
 // A photo's visit as it was when the photo was sent, so that the photo can be indexed by these
 // fields. It has no `cleaner`, since only the `Visit` knows who has it now.

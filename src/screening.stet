@@ -1,12 +1,12 @@
 // Compares an upload with the earlier photos, to tell a retry, a retake and a possible reuse from a
 // fresh picture.
 import server/attachments
+import ./answers
 import ./calibration { Calibration, recompression_distance }
 import ./distance_index { Radius }
 import ./fingerprint { Fingerprint, Grid }
 import ./matching {
-  answers_to_file, closeness, compare, distance_to, is_closer, is_same_file, is_true_comparison,
-  Probe, resembles,
+  closeness, compare, distance_to, is_closer, is_true_comparison, Probe, resembles,
 }
 import ./photo { Flag, Match, Photo, Retake }
 import ./pose { Pose, PosedPrints, posing_changes_no_distance }
@@ -37,13 +37,8 @@ pub spec fn is_retry(state: State, probe: Probe) -> Bool {
   any id: Text { state.has_answered(probe.visit_id, probe.sha256, id) }
 }
 
-// Whether no visit has been sent the upload's file.
-pub spec fn is_new_file(state: State, probe: Probe) -> Bool {
-  every id: Text { not is_same_file(state, probe, id) }
-}
-
 spec fn is_retake_of(state: State, probe: Probe, threshold: Int, id: Text) -> Bool {
-  is_new_file(state, probe)
+  state.is_new_file(probe.sha256)
     and is_closest_of_visit(state, probe, id)
     and state.photos.row(id) is some(original)
     and original.status() != :rejected
@@ -169,19 +164,6 @@ pub proof fn posing_changes_no_finding(
   }
 }
 
-// Returns the photo that was the answer when this file was sent for this visit before. That mustn't
-// depend on a threshold or a status, since those change.
-pub fn earlier_answer(state: State, probe: Probe) -> Text? {
-  claim match result {
-    some(id) => state.has_answered(probe.visit_id, probe.sha256, id)
-    none => every id: Text { not state.has_answered(probe.visit_id, probe.sha256, id) }
-  }
-
-  remembered = state.look_alikes.get((probe.visit_id, probe.sha256))
-  own_photos = state.photos.all_with_key(it => it.visit, probe.visit_id).keys()
-  own_photos.first_where(id => remembered == id or state.photo(id).file.sha256 == probe.sha256)
-}
-
 pub fn retake_for(state: State, probe: Probe, threshold: Radius) -> Retake? {
   claim match result {
     some(retake) => is_true_retake(state, probe, threshold, retake)
@@ -193,16 +175,10 @@ pub fn retake_for(state: State, probe: Probe, threshold: Radius) -> Retake? {
   is_close =
     probe.poses.distance_to(state.print(original_id)) <= max(threshold, recompression_distance)
   if not is_close or original.status() == :rejected { return none }
-  if not is_unsent(state, probe) { return none }
+  if not answers.is_new_file(state, probe.sha256) { return none }
 
   flagged_id = if original.status() == :accepted { none } else { original.flagged_id(original_id) }
   Retake { original_id, flagged_id }
-}
-
-fn is_unsent(state: State, probe: Probe) -> Bool {
-  claim result == is_new_file(state, probe)
-
-  answers_to_file(state, probe).is_empty()
 }
 
 // Ids are in order of time, so a tie goes to the earliest.

@@ -83,9 +83,9 @@ pub PhotoIndexes is store.Indexes<Text, Photo> {
   }
 }
 
-pub data LookAlikeIndexes { sha256: store.Index<Text> }
+pub data LegacyAnswerIndexes { sha256: store.Index<Text> }
 
-pub LookAlikeIndexes is store.Indexes<(Text, Text), Text> {
+pub LegacyAnswerIndexes is store.Indexes<(Text, Text), Text> {
   fn add_keys(edit self, key: (Text, Text), _photo_id: Text) { @sha256.add(key.1) }
 }
 
@@ -102,12 +102,13 @@ pub data State {
   // Each accepted photo's id, by its hotel's id and its serial.
   serials: store.Table<(Text, Int), Text> = store.Table(),
 
-  // Earlier releases didn't keep a retake, and answered it with the photo that it looked like. This
-  // has that photo's id, by the visit's id and the file's hash.
-  look_alikes: store.Table<(Text, Text), Text, store.InMemory, LookAlikeIndexes> = store.Table(),
+  // The releases before retakes answered another shot of a room with the photo that it looked like,
+  // and didn't keep it. This has that photo's id, by the visit's id and the file's hash.
+  legacy_answers: store.Table<(Text, Text), Text, store.InMemory, LegacyAnswerIndexes> =
+    store.Table(),
 }
 
-pub State is store.Tables
+pub State is store.Tables { legacy_answers as "look_alikes" }
 
 pub const database = saved_state.Database<State>.new()
 
@@ -130,7 +131,17 @@ pub fn State.grid(self, id: Str) -> Grid { @grids.get(id) else panic("every phot
 pub spec fn State.has_answered(self, visit_id: Text, sha256: Text, id: Text) -> Bool {
   @photos.row(id) is some(photo)
     and photo.visit_id == visit_id
-    and (photo.file.sha256 == sha256 or @look_alikes.row((visit_id, sha256)) == id)
+    and (photo.file.sha256 == sha256 or @legacy_answers.row((visit_id, sha256)) == id)
+}
+
+// The same, for whichever visit the photo `id` belongs to.
+pub spec fn State.is_same_file(self, sha256: Text, id: Text) -> Bool {
+  @photos.row(id) is some(photo) and @has_answered(photo.visit_id, sha256, id)
+}
+
+// Whether no visit has been sent this file.
+pub spec fn State.is_new_file(self, sha256: Text) -> Bool {
+  every id: Text { not @is_same_file(sha256, id) }
 }
 
 spec fn State.remembers_answers_of(self, before: State) -> Bool {
@@ -150,7 +161,7 @@ spec fn State.keeps_files_sent_since(self, before: State) -> Bool {
       every id: Text {
         if @has_answered(visit_id, sha256, id)
             and not before.has_answered(visit_id, sha256, id)
-            and before.look_alikes.row((visit_id, sha256)) != id {
+            and before.legacy_answers.row((visit_id, sha256)) != id {
           @photos.row(id) is some(own) and own.file.sha256 == sha256 and own.status() != :rejected
         }
       }
@@ -250,7 +261,7 @@ pub State is saved_state.Stored {
       index,
       calibrations,
       serials,
-      look_alikes,
+      legacy_answers,
     } = after
 
     is_supervisor = tx.role >= supervisor_role
@@ -296,8 +307,9 @@ pub State is saved_state.Stored {
       photos.all_changes(before.photos, (id, _, _) => grids.has(id) and index.prints.has(id))
     tx.guard_rule("a photo has a grid and a fingerprint", is_whole)
 
-    answers_stand = look_alikes.all_changes(before.look_alikes, (_, _, _) => false)
-    kept_answers_stand = tx.keeps_rule("no look-alike is added, changed or removed", answers_stand)
+    answers_stand = legacy_answers.all_changes(before.legacy_answers, (_, _, _) => false)
+    kept_answers_stand =
+      tx.keeps_rule("no legacy answer is added, changed or removed", answers_stand)
     proved require kept_answers_stand
 
     only_by_verdict = photos.all_changes(before.photos, (_, was, now) => match (was, now) {

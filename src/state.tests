@@ -23,7 +23,7 @@ fn is_allowed(user_id: Str, make_edit: fn(edit State)) -> Bool {
   insert_photo(edit before, "judged", judged(flagged(), :reused, by: "sam"))
   insert_photo(edit before, "retake", waiting_retake())
   before.add_numbered("first", 1)
-  before.look_alikes.insert(("visit", "smaller"), "waiting")
+  before.legacy_answers.insert(("visit", "smaller"), "waiting")
 
   var after = copy before
   var tx = saved_state.fake_tx(user_id, Moment.epoch(), role: Int(user_id == "sue"))
@@ -99,10 +99,10 @@ test "photos, grids and fingerprints are kept for good" {
   expect not is_allowed("sue", state => state.grids.remove("waiting"))
 }
 
-test "no look-alike is added, changed or removed" {
-  expect not is_allowed("ann", state => state.look_alikes.put(("visit", "smallest"), "waiting"))
-  expect not is_allowed("ann", state => state.look_alikes.put(("visit", "smaller"), "judged"))
-  expect not is_allowed("sue", state => state.look_alikes.remove(("visit", "smaller")))
+test "no legacy answer is added, changed or removed" {
+  expect not is_allowed("ann", state => state.legacy_answers.put(("visit", "smallest"), "waiting"))
+  expect not is_allowed("ann", state => state.legacy_answers.put(("visit", "smaller"), "judged"))
+  expect not is_allowed("sue", state => state.legacy_answers.remove(("visit", "smaller")))
 }
 
 test "all that changes in a photo, besides its serial, is one verdict, by a supervisor" {

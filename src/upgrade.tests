@@ -83,7 +83,7 @@ test "old pictures are numbered in order of upload, and later ones follow them" 
   })
 }
 
-test "an old look-alike keeps its answer, and is flagged for another visit" with scenarios {
+test "a file with a legacy answer keeps it, and is flagged for another visit" with scenarios {
   print = each(flipped(print_of(1), 3), print_of(2))  // the true grid, or a forged one
   with_data(data_before_retakes, () => {
     site = start_site()
@@ -149,7 +149,7 @@ test "a visit from before handovers can be handed over" with scenarios {
   })
 }
 
-test "an old look-alike is a retry for both cleaners after a handover" with scenarios {
+test "a file with a legacy answer is a retry for both cleaners after a handover" with scenarios {
   with_data(data_before_retakes, () => {
     ann = start_site()
     (bob, visit) = (add_cleaner(ann, "bob"), add_visit(ann, 1))
