@@ -6,6 +6,7 @@ import server/saved_state { Tx }
 import ./answers
 import ./photo { Flag, Photo }
 import ./screening { Upload }
+import ./screening_spec { is_retry }
 import ./state { Hotel, State, supervisor_role, supervisors, Visit }
 
 // Who is asking, with the cleaner's or the hotel's id.
@@ -103,7 +104,7 @@ pub fn check_upload(state: State, tx: Tx, upload: Upload) {
   }
 
   // A file that was kept as their photo is never refused.
-  claim if fails and screening.is_retry(state, upload.probe()) {
+  claim if fails and is_retry(state, upload.probe()) {
     any id: Text {
       state.has_answered(upload.visit_id, upload.file.sha256, id)
         and state.photos.row(id) is some(first)

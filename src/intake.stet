@@ -6,7 +6,8 @@ import ./fingerprint { Fingerprint }
 import ./learning
 import ./photo { Photo, VisitSnapshot }
 import ./pose { PosedPrints }
-import ./screening { is_fresh, is_retry, is_true_flag, Upload, was_screened }
+import ./screening { Upload }
+import ./screening_spec { is_fresh, is_retry, was_screened }
 import ./serials
 import ./state { State }
 
@@ -29,7 +30,6 @@ pub fn submit(edit state: State, edit tx: Tx, upload: Upload) -> Outcome {
   // The route works the fingerprints out before the change, since other writers wait for that.
   proved require upload.poses == PosedPrints(upload.grid)
 
-  spec learned = (old state).calibration(upload.visit.type_key()).threshold()
   spec photo_count = (old state).photos.count_by(it => it.visit, upload.visit_id)
 
   // Whatever the answer is, it's remembered, and `State.rules` proves that it's never forgotten.
@@ -78,17 +78,17 @@ pub fn submit(edit state: State, edit tx: Tx, upload: Upload) -> Outcome {
       and state.index.prints.row(id) == Fingerprint(upload.grid)
   }
 
-  claim if succeeds and result is :added(id) and state.photos.row(id) is some(new) {
-    match (new.retake, new.flag) {
-      (some(retake), _) => (old state).photos.row(retake.original_id)?.status() == new.status()
-        and identical(state.calibrations, (old state).calibrations)
-      (none, some(flag)) =>
-        new.status() == :under_review and is_true_flag(old state, upload.probe(), learned, flag)
-      (none, none) => new.status() == :accepted and is_fresh(old state, upload.probe(), learned)
-    }
+  // It's a retake, flagged or fresh just when it should be, and its status follows from which.
+  claim if succeeds and result is :added(id) {
+    was_screened(old state, state, id)
+      and state.photos.row(id) is some(new)
+      and match (new.retake, new.flag) {
+        (some(retake), _) => (old state).photos.row(retake.original_id)?.status() == new.status()
+          and identical(state.calibrations, (old state).calibrations)
+        (none, some(_)) => new.status() == :under_review
+        (none, none) => new.status() == :accepted
+      }
   }
-
-  claim if succeeds and result is :added(id) { was_screened(old state, state, id) }
 
   claim state.samples_only_new_visits_since(old state)
 
@@ -124,6 +124,11 @@ pub fn submit(edit state: State, edit tx: Tx, upload: Upload) -> Outcome {
   state.grids.insert(id, grid)
   state.index.insert(id, poses.in_pose(:as_sent))
   serials.number_if_accepted(edit state, id)
-  if flag is none and retake is none { learning.learn_from_accepted(edit state, id, poses) }
+  if flag is none and retake is none {
+    spec saved = state
+    learning.learn_from_accepted(edit state, id, poses)
+    proof learning.new_photo_samples_only_a_new_visit(old state, saved, state, id)
+  }
+
   :added(id)
 }

@@ -49,6 +49,20 @@ pub fn learn_from_accepted(edit state: State, id: Str, poses: PosedPrints) {
   state.calibrations.put(photo.visit.type_key(), calibration)
 }
 
+// Saving a fresh photo and then learning from it keeps the store's rule on samples.
+pub proof fn new_photo_samples_only_a_new_visit(
+  before: State,
+  saved: State,
+  after: State,
+  id: Text,
+) {
+  require before.photos.row(id) is none, saved.photos.differs_only_at(before.photos, id)
+  require saved.photos.row(id) is some(new) and new.status() == :accepted
+  require identical(saved.calibrations, before.calibrations), identical(after.photos, saved.photos)
+  require is_sampled_only_if_first(saved, after, id)
+  claim after.samples_only_new_visits_since(before)
+}
+
 pub fn learn_from_verdict(edit state: State, id: Str, flag: Flag, finding: Finding) {
   claim identical(state, State { ..old state, calibrations: state.calibrations })
   claim is_sampled_only_if_first(old state, state, id)

@@ -6,7 +6,7 @@ import ./calibration { Calibration }
 import ./distance_index { DistanceIndex }
 import ./fingerprint { Distance, Fingerprint, Grid }
 import ./photo { Photo, VisitSnapshot }
-import ./screening { was_screened }
+import ./screening_spec { was_screened }
 
 // Cleaners and hotels have role 0. An admin is a supervisor who also manages other supervisors,
 // and each new admin's role is above the last one's.
