@@ -1,4 +1,6 @@
 // The stored data, and the rules that every change to it has to follow.
+part rules/setup, rules/photos, rules/answers, rules/serials, rules/learning
+
 import time { Date }
 import server/saved_state { Tx }
 import server/store
@@ -127,257 +129,42 @@ pub fn State.print(self, id: Str) -> Fingerprint {
 
 pub fn State.grid(self, id: Str) -> Grid { @grids.get(id) else panic("every photo has a grid") }
 
-// Whether the photo `id` has been the answer when this file was sent for this visit.
-pub spec fn State.has_answered(self, visit_id: Text, sha256: Text, id: Text) -> Bool {
-  @photos.row(id) is some(photo)
-    and photo.visit_id == visit_id
-    and (photo.file.sha256 == sha256 or @legacy_answers.row((visit_id, sha256)) == id)
-}
-
-// The same, for whichever visit the photo `id` belongs to.
-pub spec fn State.is_same_file(self, sha256: Text, id: Text) -> Bool {
-  @photos.row(id) is some(photo) and @has_answered(photo.visit_id, sha256, id)
-}
-
-// Whether no visit has been sent this file.
-pub spec fn State.is_new_file(self, sha256: Text) -> Bool {
-  every id: Text { not @is_same_file(sha256, id) }
-}
-
-spec fn State.remembers_answers_of(self, before: State) -> Bool {
-  every visit_id: Text {
-    every sha256: Text {
-      every id: Text {
-        if before.has_answered(visit_id, sha256, id) { @has_answered(visit_id, sha256, id) }
-      }
-    }
-  }
-}
-
-// Whether each file that's newly answered is kept as a photo of its own, which isn't rejected.
-spec fn State.keeps_files_sent_since(self, before: State) -> Bool {
-  every visit_id: Text {
-    every sha256: Text {
-      every id: Text {
-        if @has_answered(visit_id, sha256, id)
-            and not before.has_answered(visit_id, sha256, id)
-            and before.legacy_answers.row((visit_id, sha256)) != id {
-          @photos.row(id) is some(own) and own.file.sha256 == sha256 and own.status() != :rejected
-        }
-      }
-    }
-  }
-}
-
-// Whether each hotel's serials have no gaps, and each is on just one photo, which is that hotel's
-// and accepted. That's so of data that has none yet.
-pub spec fn State.has_sound_serials(self) -> Bool {
-  every hotel: Text {
-    every serial: Int {
-      if @serials.row((hotel, serial)) is some(id) {
-        @photos.row(id) is some(photo)
-          and photo.visit.hotel == hotel
-          and photo.serial == serial
-          and (serial == 1 or @serials.row((hotel, serial - 1)) is not none)
-      }
-    }
-  }
-    and every id: Text {
-      if @photos.row(id) is some(photo) and photo.serial is some(serial) {
-        photo.status() == :accepted and @serials.row((photo.visit.hotel, serial)) == id
-      }
-    }
-}
-
-// So a new serial is above all that its hotel has had, and a hotel that asks after those gets it.
-pub proof fn no_serial_is_left_below(state: State, hotel: Text, low: Int, high: Int) {
-  require state.has_sound_serials(), 1 <= low <= high, state.serials.row((hotel, high)) is not none
-  claim state.serials.row((hotel, low)) is not none
-
-  if low < high { no_serial_is_left_below(state, hotel, low, high - 1) }
-}
-
-pub proof fn new_state_has_sound_serials() { claim State {}.has_sound_serials() }
-
-// This doesn't call `slot`, so that it would notice a field that's added there.
-spec fn State.has_distinct_visits(self) -> Bool {
-  every id: Text {
-    every other_id: Text {
-      if id != other_id
-          and @visits.row(id) is some(visit)
-          and @visits.row(other_id) is some(other) {
-        (visit.hotel, visit.room, visit.day, visit.round, visit.cleaner)
-          != (other.hotel, other.room, other.day, other.round, other.cleaner)
-      }
-    }
-  }
-}
-
-pub proof fn new_state_has_distinct_visits() { claim State {}.has_distinct_visits() }
-
-pub spec fn State.samples_of(self, type_key: TypeKey) -> [Distance] {
-  @calibrations.row(type_key)?.samples else []
-}
-
-// Whether the room type has one more sample than before, which may have pushed out its oldest.
-pub spec fn State.has_one_new_sample(self, before: State, type_key: TypeKey) -> Bool {
-  new = @samples_of(type_key).last() else return false
-  @samples_of(type_key) == (before.samples_of(type_key) + [new]).last_items(200)
-}
-
-// Whether a visit to a room of this type has an accepted photo, and had none before.
-spec fn State.has_newly_accepted_visit(self, before: State, type_key: TypeKey) -> Bool {
-  any id: Text {
-    @photos.row(id) is some(photo)
-      and photo.status() == :accepted
-      and photo.visit.type_key() == type_key
-      and every other_id: Text {
-        if before.photos.row(other_id) is some(other) and other.visit_id == photo.visit_id {
-          other.status() != :accepted
-        }
-      }
-  }
-}
-
-pub spec fn State.samples_only_new_visits_since(self, before: State) -> Bool {
-  every key: TypeKey {
-    @samples_of(key) == before.samples_of(key)
-      or (@has_one_new_sample(before, key) and @has_newly_accepted_visit(before, key))
-  }
-}
-
 pub State is saved_state.Stored {
   keeps_files = true
   keeps_members = true
 
+  // Each file in rules/ has all that holds of one subject. A `keeps_rule` or a `guard_rule` is
+  // checked on every change. A `proved require` never runs, but is proved for every route.
   fn rules(before: State, after: State, edit tx: Tx) {
+    // This names every table, so that one can't be added without a look at its rules.
     State {
-      accounts,
-      hotels,
-      rooms,
-      visits,
-      photos,
-      grids,
-      index,
-      calibrations,
-      serials,
-      legacy_answers,
+      accounts: _,
+      hotels: _,
+      rooms: _,
+      visits: _,
+      photos: _,
+      grids: _,
+      index: _,
+      calibrations: _,
+      serials: _,
+      legacy_answers: _,
     } = after
 
-    is_supervisor = tx.role >= supervisor_role
-    set_up_by_supervisor = accounts.all_changes(before.accounts, (_, _, _) => is_supervisor)
-      and hotels.all_changes(before.hotels, (_, _, _) => is_supervisor)
-      and rooms.all_changes(before.rooms, (_, _, _) => is_supervisor)
-      and visits.all_changes(before.visits, (_, _, _) => is_supervisor)
-    kept_set_up_by_supervisor =
-      tx.keeps_rule("only a supervisor sets up the work", set_up_by_supervisor)
-    proved require kept_set_up_by_supervisor
+    keep_setup_rules(before, after, edit tx)
+    keep_photo_rules(before, after, edit tx)
+    keep_answer_rules(before, after, edit tx)
+    keep_serial_rules(before, after, edit tx)
+    keep_learning_rules(before, after, edit tx)
 
-    only_handed_over = visits.all_changes(before.visits, (_, was, now) => match (was, now) {
-      (none, _) => true
-      (some(former), some(handed)) => Visit { ..handed, cleaner: former.cleaner } == former
-      (some(_), none) => false
-    })
-
-    kept_only_handed_over =
-      tx.keeps_rule("all that changes in a visit is its cleaner", only_handed_over)
-    proved require kept_only_handed_over
-
-    sent_by_cleaner = photos.all_changes(before.photos, (_, was, now) => match (was, now) {
-      (none, some(new)) => visits.get(new.visit_id) is some(visit)
-        and visit.cleaner == tx.user_id
-        and new.visit == VisitSnapshot(visit)
-        and new.sender() == tx.user_id
-      else => true
-    })
-
-    kept_sent_by_cleaner =
-      tx.keeps_rule("only a visit's cleaner sends its pictures", sent_by_cleaner)
-    proved require kept_sent_by_cleaner
-
-    nothing_is_lost = photos.all_changes(before.photos, (_, _, now) => now is not none)
-      and grids.all_old_rows(before.grids, _ => false)
-      and index.prints.all_old_rows(before.index.prints, _ => false)
-    kept_nothing_is_lost =
-      tx.keeps_rule("photos, grids and fingerprints are kept for good", nothing_is_lost)
-    proved require kept_nothing_is_lost
-
-    // A proof can't assume this of the photo that a verdict edits, so it's checked as it runs.
-    is_whole =
-      photos.all_changes(before.photos, (id, _, _) => grids.has(id) and index.prints.has(id))
-    tx.guard_rule("a photo has a grid and a fingerprint", is_whole)
-
-    answers_stand = legacy_answers.all_changes(before.legacy_answers, (_, _, _) => false)
-    kept_answers_stand =
-      tx.keeps_rule("no legacy answer is added, changed or removed", answers_stand)
-    proved require kept_answers_stand
-
-    only_by_verdict = photos.all_changes(before.photos, (_, was, now) => match (was, now) {
-      (none, some(new)) => new.verdict() is none
-      (some(same), some(numbered)) if Photo { ..numbered, serial: same.serial } == same => true
-      (some(waiting), some(judged)) => is_supervisor
-        and waiting.status() == :under_review
-        and judged.verdict() is some(verdict)
-        and verdict.supervisor == tx.user_id
-        and Photo { ..judged, serial: waiting.serial } == waiting.with_verdict(verdict)
-      (_, none) => false
-    })
-
-    kept_only_by_verdict = tx.keeps_rule(
-      "all that changes in a photo, besides its serial, is one verdict, by a supervisor",
-      only_by_verdict,
-    )
-    proved require kept_only_by_verdict
-
-    accepted_are_numbered = photos.all_changes(before.photos, (id, was, now) => {
-      photo = now else return false
-      serial = photo.serial else return photo.status() != :accepted and was?.serial is none
-      photo.status() == :accepted
-        and serials.get((photo.visit.hotel, serial)) == id
-        and (was?.serial is none or was?.serial == serial)
-    })
-
-    // Its proof is below, since it needs the earlier serials to be sound.
-    tx.guard_rule("a photo gets a serial just when it's accepted, for good", accepted_are_numbered)
-
-    serials_run_on = serials.all_changes(before.serials, ((hotel, serial), was, now) => {
-      was is none
-        and now is some(id)
-        and photos.get(id) is some(photo)
-        and photo.visit.hotel == hotel
-        and photo.serial == serial
-        and (serial == 1 or serials.has((hotel, serial - 1)))
-    })
-
-    kept_serials_run_on =
-      tx.keeps_rule("a hotel's serials run on from 1, each for one of its photos", serials_run_on)
-    proved require kept_serials_run_on
-
-    taught_by_supervisor = calibrations.all_changes(before.calibrations, (_, was, now) => {
-      is_supervisor or (now?.verdicts else []) == (was?.verdicts else [])
-    })
-
-    kept_taught_by_supervisor =
-      tx.keeps_rule("only a supervisor changes a room type's verdicts", taught_by_supervisor)
-    proved require kept_taught_by_supervisor
-
-    // These never run, since they're about every row.
+    // This stays here, since only a function with such a line of its own passes on those above.
     if not tx.skips_proof {
-      proved require after.remembers_answers_of(before)
-      proved require after.keeps_files_sent_since(before)
-      proved require if before.has_distinct_visits() { after.has_distinct_visits() }
-      proved require if before.has_sound_serials() {
-        accepted_are_numbered and after.has_sound_serials()
-      }
-
       proved require every id: Text {
-        if before.photos.row(id) is none and photos.row(id) is not none {
+        if before.photos.row(id) is none and after.photos.row(id) is not none {
           was_screened(before, after, id)
         }
       }
-
-      // An accepted photo stays accepted, so a visit gives one sample at most.
-      proved require after.samples_only_new_visits_since(before)
     }
   }
 }
+
+fn is_supervisor(tx: Tx) -> Bool { tx.role >= supervisor_role }
