@@ -11,10 +11,8 @@ import ./screening_spec { is_fresh, is_retry, was_screened }
 import ./serials
 import ./state { State }
 
-// Together these stay within the store's quota of 1 GiB for each owner of files, which is one
-// cleaner at one visit.
-pub const max_picture_bytes = 20 << 20
-pub const max_photos_per_visit = 50
+// Before you raise this, see `file_owner` in uploads.stet.
+const max_photos_per_visit = 50
 
 // The id of the new photo, or of the one that was sent again.
 pub type Outcome = added(Text) | retry(Text)

@@ -10,6 +10,7 @@ import server/http
 import server/members
 import server/saved_state
 import ./accounts
+import ./downloads
 import ./hotels
 import ./photos
 import ./privacy
@@ -17,13 +18,16 @@ import ./reviews
 import ./serials
 import ./state { database, supervisor_role }
 import ./tracing
+import ./uploads
 import ./visits
 
 fn add_routes(edit router: http.Router<Text>) {
   accounts.add_routes(edit router)
   hotels.add_routes(edit router)
   visits.add_routes(edit router)
+  uploads.add_routes(edit router)
   photos.add_routes(edit router)
+  downloads.add_routes(edit router)
   reviews.add_routes(edit router)
   tracing.add_routes(edit router)
   router.health("/healthz", () => true)

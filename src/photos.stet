@@ -1,74 +1,20 @@
-// The routes for sending, listing and downloading pictures.
+// The routes that list photos, and that show one's details.
 import error
 import time { Date }
-import server/attachments
 import server/http { Request, SignedIn }
-import server/rules
 import server/verbs { Verbs }
 import ./access { Viewer }
-import ./fingerprint { grid_from_hex }
-import ./intake { max_picture_bytes }
 import ./paging { listing, Listing, PageSize, Paging, WholeNumber }
 import ./photo { Photo, Status }
 import ./photo_views { is_right_sender, photo_view, PhotoView }
-import ./pose { PosedPrints }
-import ./screening { Upload }
 import ./serials
-import ./state { database, State, Visit }
+import ./state { database, State }
 
 pub fn add_routes(edit router: http.Router<Text>) {
-  // A search takes about 6 µs for each match. The usual CPU limit would refuse a picture for
-  // looking like 40,000 others.
-  router.with(http.Options { max_body: max_picture_bytes, stream_body: true, cpu: 5s }, group => {
-    group.write_stream("POST /visits/:id/photos", upload)
-  })
-
   router.read("GET /visits/:id/photos", list_for_visit)
   router.read("GET /hotels/:id/photos", list_for_hotel)
   router.read("GET /photos", list)
   router.read("GET /photos/:id", show)
-  router.stream("GET /photos/:id/picture", download)
-}
-
-data GridHeader is http.Header { gray_grid: Text }
-
-fn upload(
-  caller: SignedIn<Text>,
-  edit out: http.Stream,
-  id: Str,
-  request: Request,
-  sent: GridHeader,
-) {
-  grid = grid_from_hex(sent.gray_grid) else fail error.bad_request(
-    "gray-grid must be 32 by 32 gray values, as 2048 hex digits",
-    code: "bad_grid",
-  )
-  poses = PosedPrints(grid)
-  attachments.receive_only(
-    [:jpeg, :png, :webp],
-    request,
-    rules.caller(caller),
-    database.upload_folder(),
-    max_picture_bytes,
-    edit out,
-    database,
-    (state, tx) => {
-      _ = access.visit_to_photograph(state, tx, id)
-
-      // This is the file's owner, whose unfinished uploads share a limit.
-      "{id}/{tx.user_id}"
-    },
-    (state, tx, file, file_type) => {
-      visit = access.visit_to_photograph(state, tx, id)
-      arrived = Upload { visit_id: id, visit, file, media_type: file_type.media_type, grid, poses }
-      access.check_upload(state, tx, arrived)
-      sender = Viewer.cleaner(tx.user_id)
-      match intake.submit(edit state, edit tx, arrived) {
-        :added(new) => http.json_of(201, photo_view(sender, new, state.photo(new)))
-        :retry(first) => http.json_of(200, photo_view(sender, first, state.photo(first)))
-      }
-    },
-  )
 }
 
 fn list_for_visit(
@@ -242,14 +188,4 @@ fn show(caller: SignedIn<Text>, request: Request, id: Str) -> PhotoView {
     viewer = access.viewer_for(state, caller)
     photo_view(viewer, id, access.photo(state, viewer, id))
   })
-}
-
-fn download(caller: SignedIn<Text>, edit out: http.Stream, id: Str, request: Request) {
-  photo = database.read(request, state => access.photo(state, access.viewer_for(state, caller), id))
-  send_picture(request, id, photo, edit out)
-}
-
-pub fn send_picture(request: Request, id: Str, photo: Photo, edit out: http.Stream) {
-  name = "{photo.visit.day}-{id}.{photo.media_type.trim_prefix("image/")}"
-  attachments.send(request, database.upload_folder(), photo.file, photo.media_type, name, edit out)
 }

@@ -8,13 +8,11 @@ import ./access
 import ./learning
 import ./photo { Finding, Note, Verdict }
 import ./photo_views { evidence_view, EvidenceView, photo_view }
-import ./photos
 import ./serials
 import ./state { database, State, supervisor_role }
 
 pub fn add_routes(edit router: http.Router<Text>) {
   router.read("GET /photos/:id/evidence", show_evidence)
-  router.stream("GET /photos/:id/evidence/:earlier", download_match)
   router.write("PUT /photos/:id/verdict", put_verdict)
 }
 
@@ -23,20 +21,6 @@ fn show_evidence(caller: SignedIn<Text>, request: Request, id: Str) -> EvidenceV
     viewer = access.viewer_for(state, caller)
     evidence_view(state, viewer, id, access.flag(state, viewer, id))
   })
-}
-
-fn download_match(
-  caller: SignedIn<Text>,
-  edit out: http.Stream,
-  id: Str,
-  earlier: Str,
-  request: Request,
-) {
-  photo = database.read(request, state => {
-    access.matched_photo(state, access.viewer_for(state, caller), id, earlier)
-  })
-
-  photos.send_picture(request, earlier, photo, edit out)
 }
 
 data NewVerdict is Json { finding: Finding, note: Note = "" }
