@@ -27,6 +27,7 @@ fn add_routes(edit router: http.Router<Text>) {
   visits.add_routes(edit router)
   uploads.add_routes(edit router)
   photos.add_routes(edit router)
+  serials.add_routes(edit router)
   downloads.add_routes(edit router)
   reviews.add_routes(edit router)
   tracing.add_routes(edit router)

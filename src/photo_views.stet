@@ -28,7 +28,7 @@ pub data PhotoView is Json {
 }
 
 // Supervisors are shown who sent a photo, and nobody else is.
-pub spec fn is_right_sender(viewer: Viewer, photo: Photo?, shown: Text?) -> Bool {
+spec fn is_right_sender(viewer: Viewer, photo: Photo?, shown: Text?) -> Bool {
   photo is some(sent) and if viewer == :supervisor { shown == sent.sender() } else { shown is none }
 }
 
@@ -58,6 +58,25 @@ pub fn photo_view(viewer: Viewer, id: Str, photo: Photo) -> PhotoView {
     retake_of: photo.retake?.original_id,
     verdict: photo.retake?.verdict,
   }
+}
+
+// Whether the viewer may be shown this item in a list.
+pub spec fn is_fit_to_list(state: State, viewer: Viewer, item: PhotoView) -> Bool {
+  state.photos.row(item.id) is some(photo)
+    and is_right_sender(viewer, photo, item.sender)
+    and match viewer {
+      :supervisor => true
+      :cleaner(cleaner) => access.sent_it_or_has_its_visit(state, cleaner, photo)
+      :hotel(own) => photo.visit.hotel == own
+        and photo.status() == :accepted
+        and item.evidence is none
+        and item.retake_of is none
+        and item.verdict is none
+    }
+}
+
+pub fn view_if_seen(state: State, viewer: Viewer, id: Str, photo: Photo) -> PhotoView? {
+  if viewer.may_see_photo(state, photo) { photo_view(viewer, id, photo) } else { none }
 }
 
 // This has the grids and the fingerprints, so that a cleaner can check each distance.

@@ -1,5 +1,5 @@
 // Who is shown a picture's sender.
-import server/scenarios { Reply }
+import server/scenarios
 import ./fixtures { print_of }
 import ./scenes {
   add_cleaner, add_site, add_visit, give_verdict, hand_to, listed, send, senders_in, Site,

@@ -1,6 +1,6 @@
 // Opens data that earlier releases wrote.
 import server/saved_state
-import server/scenarios { Reply }
+import server/scenarios
 import ./fixtures { flipped, grid_with, print_of, turned }
 import ./main
 import ./scenes {
