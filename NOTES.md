@@ -5,7 +5,7 @@ None.
 
 ## Rules that must always hold
 1. Flags and traces find exactly what comparing every picture in all eight poses would. Mirroring or turning an upload's grid never changes the status that it gets, what it's a retake of, or its matches and their distances.
-2. A retry or a retake is never flagged. Once a file has been answered for a visit, it's a retry whenever it's sent for that visit again. Any other picture that's unusually close to another visit's, or to a rejected one, waits for a supervisor.
+2. A retry or a retake is never flagged. Once a file has been answered for a visit, it's a retry whenever it's sent for that visit again, unless the very first release answered it and kept no record. Any other picture that's unusually close to another visit's, or to a rejected one, waits for a supervisor.
 3. No picture is rejected for looking like another. Only a supervisor's verdict rejects one, and a newly sent file is called rejected only if a supervisor rejected that very file.
 4. If my picture is flagged, I can see why. That evidence never changes, and each distance in it can be checked from the grids that it shows.
 5. A hotel gets the accepted pictures of its own rooms, and no others. If it always asks after the highest serial that it has, it gets each exactly once, unless a backup is restored.
@@ -20,24 +20,18 @@ None.
 ## Other rules
 - One server is for one agency, and every supervisor serves all of its hotels.
 - Whoever sets or resets an account's password could log in with it.
-- Logging out ends that session, and leaves the account's others.
+- Logging out leaves the account's other sessions open.
 - No account, hotel, room, visit or picture is ever deleted.
 - Scheduling a room, day and round for a cleaner who has that visit returns it, even if it was handed to them. For its former cleaner, that makes a new visit.
 - A visit can be handed over at any time, and back again, even from a disabled cleaner. An unknown visit gets 404 whoever is named, and naming a disabled cleaner gets 400 even if they have the visit.
 - After a handover, a former cleaner no longer sees the visit or its other pictures, nor its hotel unless they have another visit there.
 - Anything but a retry of their own picture gets a former cleaner 404, even a picture that was on its way during the handover.
 - A room's new type applies to visits that are scheduled afterward.
-- A visit takes up to 50 pictures, counting retakes.
 - A cleaner's unfinished uploads to one visit may add up to 1 GiB. Past that, their next to it can get 503.
-- A file that an earlier release answered as a look-alike still gets that photo, with its status, and counts as sent. Only its hash was kept, so an altered copy of one is compared with the kept pictures alone.
 - A retake that waits keeps its `evidence` link for good. That shows the flagged picture's status and verdict, so the retake's own `verdict` is in its details. A retake of a picture that's already cleared has no link.
-- Pictures that are waiting or rejected are searched too.
-- A flag shows its cleaner the listed pictures, even from another cleaner or hotel.
 - Only a picture that has had to wait takes a verdict. Repeating its finding changes nothing, not even its note, and contradicting it gets 409. After a mistaken rejection, the cleaner sends a new picture.
 - A verdict moves the threshold by its closest pair. That pair doesn't count if it's the same file, or if it's cleared and within 4 bits, since every threshold flags those.
-- A flag from before there were poses shows each match as unmirrored and turned 0. A verdict on it goes by the closest pair that it shows, but if it's cleared, its sample is measured in all eight poses.
 - A new threshold doesn't reopen earlier pictures.
-- A trace calls a picture the same file if it was the answer when its visit was sent the traced file. So tracing an old look-alike's file finds the picture that stood for it, but tracing that picture finds the file only if it's close.
-- A trace leaves out its own visit's pictures, even rejected ones. A picture that arrives between two pages is listed only if it belongs after the first of them.
+- A picture that arrives between two pages of a trace is listed only if it belongs after the first of them.
 - A trace goes on from the place of the picture that its `from` names, even if `within` has changed, so a lower `within` can give an empty page. A `from` that came from another picture's trace, or names no picture, gives the first page.
 - A hotel gets each file exactly as it was sent, with any metadata. It's named for its visit's day and its photo's id, as in `2027-03-01-ID.png`.
