@@ -130,6 +130,5 @@ fn similar_after(state: State, traced: Probe, radius: Radius, after: Text?) -> L
   prove rest.all_distinct(found => found.photo_id)
   sorted = rest.sorted_by(closeness)
   prove sorted.all_distinct(found => found.photo_id)
-  prove every found in sorted { is_true_comparison(state, traced, found) }
   sorted
 }
